@@ -1,0 +1,23 @@
+# Notes
+
+## Open questions
+- **Which file formats do the members use?** The spec names none, so the program has plain text
+  formats of its own, with statements modeled on the usual `v.7:no.3`. It doesn't read MARC.
+- **Is an issue that's both received and withdrawn in one run a replacement copy?** The spec says
+  "plus arrivals minus withdrawals", so it ends up not held, with a warning. To replace a damaged
+  copy, withdraw it in one run and receive it in the next.
+- **Should an arrival take the location of the range that it fills?** Notes "stay attached to the
+  same issues", so it doesn't. It has just the notes that the list of arrivals gives it.
+- **What does an open range such as `v.1-` hold?** It doesn't say which issues have come, so it's
+  refused until a cataloger closes it.
+
+## Rules that must always hold
+1. My revised statement names exactly the issues that I had, plus arrivals, minus withdrawals.
+2. A note stays on the issues that it was written for. It's never lost from an issue that I keep,
+   and never spreads to another.
+3. An issue that was never published is never shown as a gap, and never breaks a range.
+4. A revised statement is compact and in my library's style: neighboring issues of a series that
+   have the same notes are in one range.
+5. Whatever the changes don't affect stays in my file exactly as I wrote it.
+6. A mistake in the input changes no file, and a crash or a second run at the same time never
+   leaves my file half written or loses a change.
