@@ -1,0 +1,180 @@
+// Expands ranges into issues, and compresses issues into ranges. An outline is a statement without
+// its words.
+import ./shelf { Notes, Shelf }
+
+// The positions from start up to, but not including, end.
+pub data Stretch { start: Size, end: Size }
+
+pub fn Stretch.has(self, position: Int) -> Bool { @start <= position < @end }
+pub fn Stretch.length(self) -> Int { @end - @start }
+
+pub data Run { issues: Stretch, notes: Notes }
+
+// Runs may overlap, as when a cataloger writes one for a location and another for some damage.
+pub data Outline { runs: List<Run> = [], lacking: List<Stretch> = [] }
+
+pub spec fn covers(runs: [Run], issue: Int) -> Bool {
+  any run in runs { run.issues.has(issue) }
+}
+
+pub spec fn gives_note(runs: [Run], issue: Int, note: Text) -> Bool {
+  any run in runs { run.issues.has(issue) and run.notes.has(note) }
+}
+
+pub spec fn has_note(entry: Notes?, note: Text) -> Bool { entry is some(notes) and notes.has(note) }
+
+pub spec fn Outline.holds(self, issue: Int) -> Bool {
+  covers(@runs, issue) and not (any gap in @lacking { gap.has(issue) })
+}
+
+pub fn Outline.expand(self, issue_count: Size) -> Shelf {
+  claim result.size == issue_count
+  claim every issue in 0..issue_count { (result[issue] is not none) == @holds(issue) }
+
+  // An issue has the notes of all the runs that it's in, and no others.
+  claim every issue in 0..issue_count {
+    every note: Text {
+      has_note(result[issue], note) == (@holds(issue) and gives_note(@runs, issue, note))
+    }
+  }
+
+  var held = expand_runs(@runs, issue_count)
+  remove_gaps(edit held, @lacking)
+  held
+}
+
+fn expand_runs(runs: [Run], issue_count: Size) -> Shelf {
+  claim result.size == issue_count and is_expansion(result, runs)
+
+  var held: Shelf = List.filled(issue_count, none)
+  for at, run in runs {
+    invariant held.size == issue_count and is_expansion(held, runs[..at])
+
+    add_run(edit held, run)
+  }
+
+  held
+}
+
+spec fn is_expansion(held: Shelf, runs: [Run]) -> Bool {
+  every issue in 0..held.size {
+    (held[issue] is not none) == covers(runs, issue)
+      and every note: Text { has_note(held[issue], note) == gives_note(runs, issue, note) }
+  }
+}
+
+fn add_run(edit held: Shelf, run: Run) {
+  claim has_gained(held, old held, run, run.issues.end)
+
+  for issue in run.issues.start..run.issues.end {
+    invariant has_gained(held, old held, run, issue)
+
+    if edit held[issue] is some(notes) { notes.add_all(run.notes) } else { held[issue] = run.notes }
+  }
+}
+
+// The only change is that the run's issues before `end` are now held, with its notes added.
+spec fn has_gained(now: Shelf, before: Shelf, run: Run, end: Int) -> Bool {
+  now.size == before.size and every issue in 0..now.size {
+    if run.issues.start <= issue < end {
+      now[issue] is not none and every note: Text {
+        has_note(now[issue], note) == (has_note(before[issue], note) or run.notes.has(note))
+      }
+    } else {
+      identical(now[issue], before[issue])
+    }
+  }
+}
+
+fn remove_gaps(edit held: Shelf, gaps: [Stretch]) {
+  claim has_lost(held, old held, gaps)
+
+  for at, gap in gaps {
+    invariant has_lost(held, old held, gaps[..at])
+
+    held[gap.start..gap.end].fill(none)
+  }
+}
+
+spec fn has_lost(now: Shelf, before: Shelf, gaps: [Stretch]) -> Bool {
+  now.size == before.size and every issue in 0..now.size {
+    if any gap in gaps { gap.has(issue) } {
+      now[issue] is none
+    } else {
+      identical(now[issue], before[issue])
+    }
+  }
+}
+
+// Returns the fewest runs that name what's held in one part of the shelf.
+pub fn compress(held: Shelf, part: Stretch) -> List<Run> {
+  require part.start <= part.end <= held.size
+
+  // No held issue is left out.
+  claim every issue in part.start..part.end {
+    if held[issue] is not none {
+      any run in result { run.issues.has(issue) }
+    }
+  }
+
+  // Every issue in a run is held, and has exactly that run's notes.
+  claim every run in result { describes(run, held, part) }
+
+  // No two runs could be joined.
+  claim every at in 1..result.size { is_apart(result[at - 1], result[at]) }
+
+  var runs = List<Run>()
+  for issue in part.start..part.end {
+    notes = held[issue] else continue
+    if edit runs.last() is some(run) and run.issues.end == issue and run.notes == notes {
+      run.issues.end += 1
+    } else {
+      runs.push(Run { issues: Stretch { start: issue, end: issue + 1 }, notes })
+    }
+  }
+
+  runs
+}
+
+pub spec fn describes(run: Run, held: Shelf, part: Stretch) -> Bool {
+  part.start <= run.issues.start < run.issues.end <= part.end <= held.size
+    and every issue in run.issues.start..run.issues.end { held[issue] == run.notes }
+}
+
+pub spec fn is_apart(earlier: Run, later: Run) -> Bool {
+  earlier.issues.end < later.issues.start
+    or (earlier.issues.end == later.issues.start and earlier.notes != later.notes)
+}
+
+// Joins runs that have the same notes across the gaps between them, and lists those as lacking.
+pub fn bridge_gaps(runs: [Run]) -> Outline {
+  require every at in 1..runs.size { runs[at - 1].issues.end <= runs[at].issues.start }
+  require every run in runs { run.issues.start < run.issues.end }
+  claim every issue: Int { result.holds(issue) == covers(runs, issue) }
+
+  var outline = Outline {}
+  for at, run in runs {
+    invariant every issue: Int { outline.holds(issue) == covers(runs[..at], issue) }
+    invariant if outline.runs.last() is some(last) {
+      at > 0 and last.issues.start < last.issues.end == runs[at - 1].issues.end
+    }
+
+    invariant every done in outline.runs { at > 0 and done.issues.end <= runs[at - 1].issues.end }
+    invariant every gap in outline.lacking { at > 0 and gap.end <= runs[at - 1].issues.end }
+
+    if edit outline.runs.last() is some(earlier) and is_worth_bridging(earlier, run) {
+      outline.lacking.push(Stretch { start: earlier.issues.end, end: run.issues.start })
+      earlier.issues.end = run.issues.end
+    } else {
+      outline.runs.push(run)
+    }
+  }
+
+  outline
+}
+
+// A long gap still breaks the range, since "v.1-50, lacking v.2-49" would mislead a reader.
+fn is_worth_bridging(earlier: Run, later: Run) -> Bool {
+  gap = later.issues.start - earlier.issues.end
+  earlier.notes == later.notes and 0 < gap <= earlier.issues.length() + later.issues.length()
+}
