@@ -25,7 +25,7 @@ pub table Kind | description: Str {
 // A note's or a date's `text` is what's inside its brackets. `rest` is the line from the token on.
 type Token { kind: Kind, text: Str, rest: Str }
 
-pub type Tokens { all: List<Token>, next: Size = 0 }
+pub type Tokens { all: List<Token>, pub next: Size = 0 }
 
 const digits = ascii_set("0123456789")
 const letters = ascii_set_where(c => c is 'a'..='z' | 'A'..='Z')
