@@ -1,0 +1,153 @@
+// What one journal published, and the translation between cover numbering and positions.
+//
+// Each issue number that a volume was meant to have is a *slot*. A published issue fills one slot,
+// or several if it's combined, and a slot that no issue fills was never published.
+import ./citation { Citation, Point }
+import ./mistake { Mistake }
+import ./numbering { Label, Series, Span }
+import ./outline { Stretch }
+
+pub data Volume {
+  series: Series,
+  number: Span,
+  years: Span?,  // Volume numbers that the publisher skipped have no years, and no slots.
+  slots: Stretch,
+  first_issue_number: Size = 1,
+  is_unfinished: Bool = false,
+}
+
+pub fn Volume.label(self) -> Label { Label { series: @series, volume: @number, number: none } }
+
+pub type Journal {
+  pub readonly volumes: List<Volume> = [],
+  issues: List<Stretch> = [],  // The slots of each published issue, in order.
+}
+
+pub fn Journal.new() -> Journal { Journal {} }
+pub fn Journal.issue_count(self) -> Size { @issues.size }
+
+pub fn Journal.next_slots(self, count: Size) -> Stretch {
+  start = @volumes.last()?.slots.end else 0
+  Stretch { start, end: Size.of(start + count) else fail Mistake("{count} is too large") }
+}
+
+pub fn Journal.add(edit self, volume: Volume) {
+  if @volumes.last() is some(previous) {
+    if previous.is_unfinished {
+      fail Mistake("{previous.label()} is marked 'so far', so no volume can follow it")
+    }
+
+    // A volume that's left out by mistake would otherwise look as if it was never published.
+    if previous.series == volume.series and volume.number.first != previous.number.last + 1 {
+      fail Mistake("{volume.label()} doesn't follow {previous.label()}")
+    }
+  }
+
+  @volumes.push(volume)
+  for slot in volume.slots.start..volume.slots.end {
+    @issues.push(Stretch { start: slot, end: slot + 1 })
+  }
+}
+
+// Records that the numbers from `first` to `last` came out as one issue.
+pub fn Journal.combine(edit self, first: Label, last: Label) {
+  slots = @slots_between(first, last)
+  if first.number is none or last.number is none or slots.length() < 2 {
+    fail Mistake("a combined issue has two numbers, as in v.7:no.3/4")
+  }
+
+  at = @remove_single_issues(slots)
+  @issues.insert(at, slots)
+}
+
+pub fn Journal.unpublish(edit self, first: Label, last: Label) {
+  _ = @remove_single_issues(@slots_between(first, last))
+}
+
+// Returns the position that they had.
+fn Journal.remove_single_issues(edit self, slots: Stretch) -> Size {
+  found = @issues_in(slots)
+  if @issues[found.start..found.end].count(issue => issue.length() == 1) != slots.length() {
+    fail Mistake("some of these numbers are already combined or unpublished")
+  }
+
+  @issues.remove_range(found.start, found.end)
+  found.start
+}
+
+// Returns the published issues in a range, which may be none.
+pub fn Journal.locate(self, range: Citation) -> Stretch {
+  @check_point(range.from)
+  @check_point(range.to)
+  @issues_in(@slots_between(range.from.first, range.to.last))
+}
+
+// A year or a slash that disagrees with the history suggests that some other issue was meant.
+fn Journal.check_point(self, point: Point) {
+  first = @volume_named(point.first)
+  last = @volume_named(point.last)
+  if point.years is some(given) and years_between(first, last) is some(known) {
+    if not known.includes(given) { fail Mistake("{point.first} is from {known}, not {given}") }
+  }
+
+  if point.first == point.last { return }
+  slots = @slots_between(point.first, point.last)
+  is_combined = @issues.get(@issues_in(slots).start) is some(issue)
+    and issue.start <= slots.start
+    and slots.end <= issue.end
+  if not is_combined {
+    fail Mistake("the history doesn't combine {point.first} with {point.last}")
+  }
+}
+
+fn years_between(first: Volume, last: Volume) -> Span? {
+  Span { first: (try first.years).first, last: (try last.years).last }
+}
+
+fn Journal.volume_named(self, label: Label) -> Volume {
+  @volumes.first_where(
+    volume => volume.series == label.series and volume.number.includes(label.volume)
+  ) else fail Mistake("the history has no {label}")
+}
+
+fn Journal.slots_of(self, label: Label) -> Stretch {
+  volume = @volume_named(label)
+  number = label.number else return volume.slots
+  offset = number - volume.first_issue_number
+  if not (0 <= offset < volume.slots.length()) { fail Mistake("the history has no {label}") }
+  Stretch { start: volume.slots.start + offset, end: volume.slots.start + offset + 1 }
+}
+
+fn Journal.slots_between(self, first: Label, last: Label) -> Stretch {
+  from = @slots_of(first)
+  to = @slots_of(last)
+  if to != from and to.end <= from.start { fail Mistake("{last} comes before {first}") }
+  Stretch { start: from.start, end: to.end }
+}
+
+// Returns the issues that fill any of these slots, so half of a combined issue names all of it.
+fn Journal.issues_in(self, slots: Stretch) -> Stretch {
+  start = @issues.partition_point(issue => issue.end <= slots.start)
+  end = @issues.partition_point(issue => issue.start < slots.end)
+  Stretch { start, end: if slots.length() == 0 { start } else { end } }
+}
+
+// Returns the numbering on an issue's cover.
+pub fn Journal.cover(self, issue: Size) -> Point {
+  slots = @issues[issue]
+  first = @volume_at(slots.start)
+  last = @volume_at(slots.end - 1)
+  Point {
+    first: first.label_at(slots.start),
+    last: last.label_at(slots.end - 1),
+    years: years_between(first, last),
+  }
+}
+
+fn Journal.volume_at(self, slot: Size) -> Volume {
+  @volumes[@volumes.partition_point(volume => volume.slots.end <= slot)]
+}
+
+fn Volume.label_at(self, slot: Size) -> Label {
+  Label { ..@label(), number: @first_issue_number + slot - @slots.start }
+}
