@@ -2,3 +2,4 @@
 pub data Mistake { message: Text }
 
 pub fn Mistake.new(message: Str) -> Mistake { Mistake { message } }
+pub fn Mistake.at(self, place: Str) -> Mistake { Mistake("{place}: {@message}") }

@@ -1,0 +1,62 @@
+fn cover_text(journal: Journal, issue: Size) -> Text {
+  cover = journal.cover(issue)
+  years = cover.years else panic("a published issue has years")
+  if cover.first == cover.last {
+    "{cover.first}({years})"
+  } else {
+    "{cover.first}/{cover.last}({years})"
+  }
+}
+
+// Lists the issues of a journal whose history has these lines, or else gives the mistake in them.
+fn published(lines: Str) -> Text {
+  list_issues("journal J A Title\n{lines}") catch e { e.message }
+}
+
+fn list_issues(text: Str) -> Text {
+  histories = parse([Source { name: "h", text }])
+  journal = histories.journal("J")
+  List.filled_by(journal.issue_count(), issue => cover_text(journal, issue)).join(" ")
+}
+
+test "the frequency may change, and the numbering may restart" {
+  expect published("v.1 (1990) semiannual\nv.2 (1991) annual\nn.s. v.1 (1995) 1 issue")
+    == "v.1:no.1(1990) v.1:no.2(1990) v.2:no.1(1991) n.s. v.1:no.1(1995)"
+}
+
+test "years are shared among the volumes" {
+  expect published("v.1-2 (1990/91-1991/92) annual") == "v.1:no.1(1990/1991) v.2:no.1(1991/1992)"
+  expect published("v.1-2 (1990-1993) 1 issue") == "v.1:no.1(1990/1991) v.2:no.1(1992/1993)"
+  expect published("v.1-4 (1990-1991) 1 issue")
+    == "v.1:no.1(1990) v.2:no.1(1990) v.3:no.1(1991) v.4:no.1(1991)"
+}
+
+test "issue numbers may run on from volume to volume" {
+  expect published("v.3-4 (1990-1991) semiannual, numbered from 5")
+    == "v.3:no.5(1990) v.3:no.6(1990) v.4:no.7(1991) v.4:no.8(1991)"
+}
+
+test "combined and unpublished issues" {
+  expect published("v.1-2 (1990-1991) 3 issues, combining 1/2\nv.1:no.3 unpublished")
+    == "v.1:no.1/v.1:no.2(1990) v.2:no.1/v.2:no.2(1991) v.2:no.3(1991)"
+  expect published("v.1-2 (1990-1991) annual\nv.1:no.1/v.2:no.1 combined")
+    == "v.1:no.1/v.2:no.1(1990/1991)"
+  expect published("v.1 (1990) annual\nv.2-8 unpublished\nv.9/10 (1991) annual")
+    == "v.1:no.1(1990) v.9/10:no.1(1991)"
+}
+
+test "a history that's incomplete or contradicts itself is refused" {
+  expect published("v.1 (1990) annual\nv.3 (1992) annual") == "h:3: v.3 doesn't follow v.1"
+  expect published("v.1 (1990) annual\nn.s. v.1 (1991) annual\nv.2 (1992) annual")
+    == "h:4: v.2 is in a series that has ended"
+  expect published("v.1 (1990) 2 issues so far\nv.2 (1991) annual")
+    == "h:3: v.1 is marked 'so far', so no volume can follow it"
+  expect published("v.1-4 (1990-1991) monthly")
+    == "h:2: this isn't one volume a year, so give each volume's issues, as in '6 issues'"
+  expect published("v.1-3 (1990-1991) 6 issues")
+    == "h:2: 3 volumes don't fit evenly in 2 years, so list them separately"
+  expect published("v.1-3 monthly") == "h:2: expected a line such as 'v.1-6 (1990-1995) quarterly'"
+  expect published("v.1 (1990) quarterly\nv.1:no.1/2-3/4 combined")
+    == "h:3: write a combined issue as v.7:no.3/4"
+  expect published("journal J") == "h:2: the journal J already has a history"
+}
