@@ -1,0 +1,54 @@
+// Turns a statement into the issues that it names.
+import ./citation { Citation }
+import ./journal { Journal }
+import ./mistake { Mistake }
+import ./outline { Outline, Run, Stretch }
+import ./shelf { Shelf }
+
+pub fn expand(text: Str, journal: Journal) -> Shelf {
+  var listed = Outline {}
+  for range in citation.parse(text) {
+    issues = journal.locate(range)
+    if range.is_lacking {
+      add_gap(edit listed, range, issues)
+    } else {
+      add_run(edit listed, range, issues)
+    }
+  }
+
+  listed.expand(journal.issue_count())
+}
+
+fn add_run(edit listed: Outline, range: Citation, issues: Stretch) {
+  if issues.length() == 0 { fail Mistake("{range.from.first} was never published") }
+
+  // In "v.1-12, lacking v.3; v.5", the cataloger may well have meant that v.5 is lacking.
+  if range.notes.is_empty() and not listed.lacking.is_empty() and is_listed(listed, issues) {
+    fail Mistake("{range.from.first} is listed twice (if it's lacking, put a comma before it)")
+  }
+
+  listed.runs.push(Run { issues, notes: Set.of(range.notes) })
+}
+
+fn add_gap(edit listed: Outline, range: Citation, issues: Stretch) {
+  if not range.notes.is_empty() {
+    fail Mistake("{range.from.first} is lacking, so it can't have a note")
+  }
+
+  // In "v.1-12, lacking v.3, v.14", the cataloger may well have meant that v.14 is held.
+  if not is_listed(listed, issues) {
+    fail Mistake("{range.from.first} is lacking, but isn't within the ranges before it")
+  }
+
+  listed.lacking.push(issues)
+}
+
+fn is_listed(listed: Outline, issues: Stretch) -> Bool {
+  var next = issues.start
+  while next < issues.end {
+    run = listed.runs.first_where(each => each.issues.has(next)) else return false
+    next = run.issues.end
+  }
+
+  true
+}
