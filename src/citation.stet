@@ -174,16 +174,16 @@ fn parse_dates(text: Str) -> List<Span>? {
 fn parse_date(text: Str, after: Size?) -> Span? {
   (start, end) = text.cut('/')
   first = try parse_year(start.trim(), after)
-  Span { first, last: if end is some(rest) { try parse_year(rest.trim(), first) } else { first } }
+  last = if end is some(rest) { try parse_year(rest.trim(), after: first) } else { first }
+  if first <= last { Span { first, last } } else { none }
 }
 
-// A year that follows another can't be earlier, and may leave out its century.
-fn parse_year(digits: Str, after: Size?) -> Size? {
-  year = parse_number(digits) catch _ { return none }
-  if digits.size == 2 {
-    earlier = try after
-    return earlier + (year - earlier).floor_mod(100)
-  }
+type Year = Int where 1000 <= it <= 9999
 
-  if digits.size != 4 or (after is some(earlier) and year < earlier) { none } else { year }
+// A year that follows another may leave out its century.
+fn parse_year(digits: Str, after: Size?) -> Year? {
+  year = parse_number(digits) catch _ { return none }
+  if digits.size != 2 { return Year.of(year) }
+  earlier = try after
+  Year.of(earlier + (year - earlier).floor_mod(100))
 }

@@ -56,6 +56,8 @@ pub fn Journal.combine(edit self, first: Label, last: Label) {
     fail Mistake("a combined issue has two numbers, as in v.7:no.3/4")
   }
 
+  if first.series != last.series { fail Mistake("a combined issue can't be in two series") }
+
   at = @remove_single_issues(slots)
   @issues.insert(at, slots)
 }
@@ -100,8 +102,10 @@ fn Journal.check_point(self, point: Point) {
   }
 }
 
+// A volume may have come out later than the one that follows it.
 fn years_between(first: Volume, last: Volume) -> Span? {
-  Span { first: (try first.years).first, last: (try last.years).last }
+  (one, other) = (try first.years, try last.years)
+  Span { first: min(one.first, other.first), last: max(one.last, other.last) }
 }
 
 fn Journal.volume_named(self, label: Label) -> Volume {
@@ -150,4 +154,32 @@ fn Journal.volume_at(self, slot: Size) -> Volume {
 
 fn Volume.label_at(self, slot: Size) -> Label {
   Label { ..@label(), number: @first_issue_number + slot - @slots.start }
+}
+
+// Returns the ends of a range of issues. An end is named by its volume if all of that is in range.
+pub fn Journal.ends(self, issues: Stretch) -> (Point, Point) {
+  require issues.start < issues.end
+
+  // An issue that two volumes share may complete either of them.
+  (first, last) = (@issues[issues.start], @issues[issues.end - 1])
+  from = @whole_volume_at(first.start, issues) else @whole_volume_at(first.end - 1, issues)
+  to = @whole_volume_at(last.end - 1, issues) else @whole_volume_at(last.start, issues)
+  (from else @cover(issues.start), to else @cover(issues.end - 1))
+}
+
+fn Journal.whole_volume_at(self, slot: Size, held: Stretch) -> Point? {
+  volume = @volume_at(slot)
+  issues = @issues_in(volume.slots)
+
+  // Naming an unfinished volume would claim its later issues as soon as the history had them.
+  if volume.is_unfinished or issues.start < held.start or held.end < issues.end { return none }
+  Point { first: volume.label(), last: volume.label(), years: volume.years }
+}
+
+// Returns each series with its issues.
+pub fn Journal.series(self) -> List<(Series, Stretch)> {
+  @volumes.chunks_by(volume => volume.series).map(volumes => {
+    slots = Stretch { start: volumes[0].slots.start, end: volumes[volumes.size - 1].slots.end }
+    (volumes[0].series, @issues_in(slots))
+  })
 }

@@ -1,9 +1,11 @@
-// Turns a statement into the issues that it names.
+// Turns a statement into the issues that it names, and issues back into a statement.
 import ./citation { Citation }
 import ./journal { Journal }
 import ./mistake { Mistake }
 import ./outline { Outline, Run, Stretch }
 import ./shelf { Shelf }
+import ./numbering { Series }
+import ./style { Style }
 
 pub fn expand(text: Str, journal: Journal) -> Shelf {
   var listed = Outline {}
@@ -51,4 +53,38 @@ fn is_listed(listed: Outline, issues: Stretch) -> Bool {
   }
 
   true
+}
+
+pub fn compress(held: Shelf, journal: Journal, style: Style) -> Text {
+  claim expands_to(result, journal, held)
+
+  clauses = journal.series().filter_map(((series, issues)) => {
+    clause(series, outline.compress(held, issues), journal, style)
+  })
+
+  text: Text = if clauses.is_empty() { "none" } else { clauses.join("; ") }
+
+  // The wording isn't proved, so every statement is read back before anyone can save it.
+  if not expands_to(text, journal, held) { panic("a revised statement doesn't read back the same") }
+  text
+}
+
+fn clause(series: Series, runs: [Run], journal: Journal, style: Style) -> Text? {
+  if runs.is_empty() { return none }
+  listed = if style.lists_lacking { outline.bridge_gaps(runs) } else { Outline { runs } }
+  held = listed.runs.map(run => {
+    (from, to) = journal.ends(run.issues)
+    Citation { from, to, notes: run.notes.keys(), is_lacking: false }
+  })
+
+  lacking = listed.lacking.map(gap => {
+    (from, to) = journal.ends(gap)
+    Citation { from, to, notes: [], is_lacking: true }
+  })
+
+  style.clause(series, held, lacking)
+}
+
+pub fn expands_to(text: Str, journal: Journal, held: Shelf) -> Bool {
+  (expand(text, journal) == held) catch _ { false }
 }

@@ -56,3 +56,71 @@ test "a statement whose meaning is in doubt is refused" {
     == "v.2 is listed twice (if it's lacking, put a comma before it)"
   expect complaint("v.1-4, lacking v.2 [annex]") == "v.2 is lacking, so it can't have a note"
 }
+
+fn written(picture: Str, house_style: Str = "compact") -> Text {
+  compress(pictured(picture), sample(), style.parse(house_style))
+}
+
+test "the same holdings, in each style" {
+  picture = "#.# ## ## ## #. .. ."
+  expect written(picture) == "v.1:no.1,v.1:no.3-v.4; n.s. v.1:no.1"
+  expect written(picture, "compact, lacking") == "v.1-4, lacking v.1:no.2; n.s. v.1:no.1"
+  expect written(picture, "abbreviated, years")
+    == "vol. 1 no. 1 (1990), vol. 1 no. 3-vol. 4 (1990-1993); new ser. vol. 1 no. 1 (2000)"
+  expect written(picture, "prose, lacking")
+    == "volumes 1 to 4, lacking issue 2 of volume 1; new series, issue 1 of volume 1"
+}
+
+test "what was never published is no gap" {
+  house_style = each("compact", "compact, lacking")
+  expect written("### ## ## ## ## ## .", house_style) == "v.1-4; n.s. v.1-3/4"
+  expect written("... .. ## .. .. .. .", house_style) == "v.3"
+}
+
+test "a combined issue is written whole" {
+  expect written("... .# .# .. .. .. .") == "v.2:no.2/3,v.3:no.3/v.4:no.1"
+  expect written("##. .# .# ## .. .. .", "prose")
+    == "issues 1 to 2 of volume 1, issue 2/3 of volume 2, volume 4"
+}
+
+test "ranges split around notes" {
+  expect written("aba aa ## ## .. .. .") == "v.1:no.1 [a],v.1:no.2 [b],v.1:no.3-v.2 [a],v.3-4"
+}
+
+test "a volume that's still coming out is never written as whole" {
+  expect written("... .. .. .. .. ## #") == "n.s. v.3/4-v.5:no.1"
+}
+
+test "an empty shelf" { expect written("... .. .. .. .. .. .") == "none" }
+
+test "a volume that came out late reads back with its years" {
+  text = "journal J\nv.1 (1995) annual\nv.2 (1990) 2 issues\nv.1:no.1/v.2:no.1 combined"
+  histories = history.parse([Source { name: "history", text }])
+  expect compress(drawn("##"), histories.journal("J"), style.parse("compact, years"))
+    == "v.1-2 (1995-1990)"
+}
+
+test "the read-back check notices a wrong issue, a wrong note and nonsense" {
+  held = pictured("aaa .. .. .. .. .. .")
+  expect expands_to("v.1 [a]", sample(), held)
+  expect not expands_to(each("v.1", "v.1 [b]", "v.1 [a] [b]", "v.1-2 [a]", "v."), sample(), held)
+}
+
+test "every set of the sample's issues reads back the same, in every style" {
+  set_time_limit(120s)
+  journal = sample()
+  house_style = Style {
+    wording: each(style.Wording.all),
+    lists_lacking: each(false, true),
+    shows_years: each(false, true),
+  }
+
+  for bits in 0..(1 << journal.issue_count()) {
+    held = drawn(bits.to_radix(2, journal.issue_count()).replace("0", ".").replace("1", "#"))
+    expect expand(compress(held, journal, house_style), journal) == held
+  }
+}
+
+test "an unknown style is refused" {
+  expect style.parse(each("", "terse", "prose, dates")) fails Mistake { .. }
+}
