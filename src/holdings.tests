@@ -1,0 +1,28 @@
+fn parsed(text: Str) -> Holdings { parse(Source { name: "f", text }) }
+
+fn complaint(text: Str) -> Text {
+  parsed(text).library catch e { e.message }
+}
+
+test "a file names its library and its style" {
+  file = parsed("library MAR Marlow: Science\nstyle prose, years\nJ: v.1 [torn: badly]\n")
+  expect file.library == "MAR" and file.style == Style { wording: :prose, shows_years: true }
+  expect file.entries["J"].statement == "v.1 [torn: badly]"
+}
+
+test "only the statements that are replaced change" {
+  head = "\u{feff}# Ours\r\nlibrary MAR\r\nstyle compact\r\n\r\n"
+  file = parsed("{head}  A :\tv.1  \r\nB: ask Ann\r\nC: v.3")
+  expect file.with_statements(Map()) == file.text
+  expect file.with_statements(Map.of_pairs([("D", "v.4"), ("C", "none"), ("A", "v.1-2")]))
+    == "{head}  A :\tv.1-2  \r\nB: ask Ann\r\nC: none\r\nD: v.4\r\n"
+}
+
+test "a file that isn't laid out as holdings is refused" {
+  head = "library MAR\nstyle compact\n"
+  expect complaint("") == "f: expected a 'library' line and a 'style' line"
+  expect complaint("J: v.1\nK: v.1") == "f:1: expected 'library CODE'"
+  expect complaint("library MAR\nJ: v.1") == "f:2: expected a line such as 'style compact'"
+  expect complaint("{head}J v.1:no.2") == "f:3: expected 'JOURNAL: statement'"
+  expect complaint("{head}J: v.1\nJ: v.2") == "f:4: J already has a statement, at f:3"
+}
