@@ -11,7 +11,7 @@ import ./tokens { Tokens, parse_number }
 // One end of a range. `first` and `last` differ only for a combined issue.
 pub data Point { first: Label, last: Label, years: Span? = none }
 
-pub data Citation { from: Point, to: Point, notes: List<Text>, is_lacking: Bool }
+pub data Citation { from: Point, to: Point, notes: List<Text> = [], is_lacking: Bool = false }
 
 // What a number with no caption of its own means.
 type Caption = unknown | volume | issue_of(Span)

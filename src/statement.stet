@@ -74,12 +74,12 @@ fn clause(series: Series, runs: [Run], journal: Journal, style: Style) -> Text? 
   listed = if style.lists_lacking { outline.bridge_gaps(runs) } else { Outline { runs } }
   held = listed.runs.map(run => {
     (from, to) = journal.ends(run.issues)
-    Citation { from, to, notes: run.notes.keys(), is_lacking: false }
+    Citation { from, to, notes: run.notes.keys() }
   })
 
   lacking = listed.lacking.map(gap => {
     (from, to) = journal.ends(gap)
-    Citation { from, to, notes: [], is_lacking: true }
+    Citation { from, to, is_lacking: true }
   })
 
   style.clause(series, held, lacking)
