@@ -1,12 +1,10 @@
 // Lists a library's holdings issue by issue.
 import printf
-import ./citation { Citation }
 import ./history { Histories }
 import ./holdings { Holdings }
 import ./journal { Journal }
 import ./mistake { Mistake, Mistakes }
 import ./statement
-import ./style { Style }
 
 // Returns a tab-separated row for each published issue from a statement's first to its last.
 pub fn rows(libraries: [Holdings], histories: Histories) -> Text {
@@ -28,16 +26,12 @@ pub fn rows(libraries: [Holdings], histories: Histories) -> Text {
   text
 }
 
-const cover_style = Style { wording: :compact, shows_years: true }
-
 fn add_rows(edit text: Text, owner: Str, written: Str, journal: Journal) {
   held = statement.expand(written, journal)
   first = held.find_where(entry => entry is not none) else return
   last = held.find_last_where(entry => entry is not none) else panic("an issue is held")
   for issue in first..=last {
-    cover = journal.cover(issue)
-    name = cover_style.clause(cover.first.series, [Citation { from: cover, to: cover }], [])
-    text += "{owner}\t{name}\t"
+    text += "{owner}\t{statement.issue_name(journal, issue)}\t"
     if held[issue] is some(notes) {
       text += "held"
       for note in notes { text += "\t{printf.replace_control_chars(note)}" }

@@ -8,6 +8,19 @@ import ./numbering { Series }
 import ./style { Style }
 
 pub fn expand(text: Str, journal: Journal) -> Shelf {
+  resolve(text, journal).expand(journal.issue_count())
+}
+
+// Returns runs of just the issues that a statement names. A list of changes has many short
+// statements, and this spares them a shelf each.
+pub fn named_runs(text: Str, journal: Journal) -> List<Run> {
+  listed = resolve(text, journal)
+  if listed.lacking.is_empty() { return listed.runs }
+  held = listed.expand(journal.issue_count())
+  outline.compress(held, Stretch { start: 0, end: held.size })
+}
+
+fn resolve(text: Str, journal: Journal) -> Outline {
   var listed = Outline {}
   for range in citation.parse(text) {
     issues = journal.locate(range)
@@ -18,7 +31,7 @@ pub fn expand(text: Str, journal: Journal) -> Shelf {
     }
   }
 
-  listed.expand(journal.issue_count())
+  listed
 }
 
 fn add_run(edit listed: Outline, range: Citation, issues: Stretch) {
@@ -87,4 +100,11 @@ fn clause(series: Series, runs: [Run], journal: Journal, style: Style) -> Text? 
 
 pub fn expands_to(text: Str, journal: Journal, held: Shelf) -> Bool {
   (expand(text, journal) == held) catch _ { false }
+}
+
+// Names one issue, in a listing or a message.
+pub fn issue_name(journal: Journal, issue: Size) -> Text {
+  cover = journal.cover(issue)
+  plain = Style { wording: :compact, shows_years: true }
+  plain.clause(cover.first.series, [Citation { from: cover, to: cover }], [])
 }

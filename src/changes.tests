@@ -1,0 +1,45 @@
+import ./history
+import ./pictures { drawn }
+
+fn applied(before: Str, arrivals: Str = "", withdrawals: Str = "") -> Outcome {
+  histories = history.parse([Source { name: "h", text: "journal J\nv.1-4 (1991-1994) annual" }])
+  changes = parse([Source { name: "in", text: arrivals }], :arrival)
+    + parse([Source { name: "out", text: withdrawals }], :withdrawal)
+  apply(drawn(before), changes, histories.journal("J"))
+}
+
+test "a change is written as a statement is" {
+  expect applied("#...", "L J: v.2-4 [a], lacking v.3", "L J: volume 1")
+    == Outcome { held: drawn(".a.a"), warnings: [] }
+}
+
+test "what one arrival lacks, another may bring" {
+  expect applied("....", "L J: v.2\nL J: v.1-3 [a], lacking v.2").held == drawn("a#a.")
+}
+
+test "a change that has no effect gets a warning" {
+  expect applied("a#..", "L J: v.1 [b]\nL J: v.2", "L J: v.2-4") == Outcome {
+    held: drawn("a..."),
+    warnings: [
+      "in:1: warning: already held: v.1:no.1 (1991)",
+      "in:2: warning: also withdrawn: v.2:no.1 (1992)",
+      "out:1: warning: not held: v.3:no.1 (1993) and 1 more",
+    ],
+  }
+}
+
+test "every change that can't be made is reported" {
+  _ = applied("....", "L J: v.5", "L J: v.1 [annex]") catch Mistakes(found) {
+    expect found.all
+      == [Mistake("in:1: the history has no v.5"), Mistake("out:1: a withdrawal can't have a note")]
+    return
+  }
+
+  expect false
+}
+
+test "a line needs a library and a journal" {
+  expect applied("....", "J: v.1") fails Mistake {
+    message: "in:1: expected 'LIBRARY JOURNAL: issues'",
+  }
+}
