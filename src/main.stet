@@ -1,25 +1,46 @@
 // The command line, and all of the program's input and output.
 import cli
 import io
+import printf
 import system
-import ./history
+import ./changes { Change }
+import ./history { Histories }
 import ./holdings
 import ./inventory
 import ./mistake { Mistake, Mistakes }
+import ./revision { Revision }
 import ./source { Source }
 
 // Keeps libraries' statements of their journal holdings up to date.
 type Command =
+  | apply(files: Files, Apply)    // work arrivals and withdrawals into the files
   | expand(files: Files, Expand)  // list each issue that the files hold or lack
 
 type Files = List<cli.File> where it.size > 0
+
+data Apply {
+  history: Files,               // a file of publishing histories
+  arrivals: List<cli.File>,     // a list of issues received
+  withdrawals: List<cli.File>,  // a list of issues withdrawn
+  dry_run: Bool,                // show the revised statements, but save nothing
+} where not (arrivals.is_empty() and withdrawals.is_empty()), "give --arrivals or --withdrawals"
 
 data Expand {
   history: Files,  // a file of publishing histories
 }
 
 Command is cli.Cli
+
+Apply is cli.Cli {
+  history as "--history FILE", arrivals as "--arrivals FILE", withdrawals as "--withdrawals FILE"
+}
+
 Expand is cli.Cli { history as "--history FILE" }
+
+// The files before this one were saved, and those after it weren't.
+data SaveFailed { reason: Text }
+
+claim never uses files except [files.read, save]
 
 fn read_source(file: cli.File) -> Source {
   Source { name: file.text(), text: io.read_text(file.path()) }
@@ -34,8 +55,60 @@ fn expand(files: [cli.File], options: Expand) {
   io.with_stdout(add => add(rows))
 }
 
+fn apply(files: [cli.File], options: Apply) {
+  claim if options.dry_run { save never called }
+  claim before save(_, _, _) { revision.revise_all returned _ }
+
+  histories = history.parse(read_sources(options.history))
+  libraries = read_sources(files).map(file => holdings.parse(file))
+  listed = changes.parse(read_sources(options.arrivals), :arrival)
+    + changes.parse(read_sources(options.withdrawals), :withdrawal)
+  assigned = revision.assign(listed, libraries)
+  planned = revision.revise_all(libraries, assigned, histories)
+  if options.dry_run { return report(planned) }
+
+  // Nothing is printed between saves, since a closed pipe would end the program there.
+  var saved = List<Revision>()
+  for at, file in files {
+    if assigned[at].is_empty() { continue }
+    saved.push(save(file, assigned[at], histories)) catch e {
+      report(saved)
+      fail e
+    }
+  }
+
+  report(saved)
+}
+
+// Revises the file again while other runs wait, in case it has changed since it was first read.
+fn save(file: cli.File, own: [Change], histories: Histories) -> Revision {
+  var saved: Revision? = none
+  io.update(file.path(), contents => {
+    text = contents?.utf8() else fail io.error(file.path(), :changed)
+    current = holdings.parse(Source { name: file.text(), text })
+    if current.library != own[0].library { fail io.error(file.path(), :changed) }
+    revised = revision.revise(current, own, histories)
+    saved = revised
+    copy revised.text.bytes
+  }) catch failure {
+    // The file had no mistakes when it was first read.
+    cause = if failure is io.Error(e) { e } else { io.error(file.path(), :changed) }
+    fail SaveFailed { reason: "{cause}" }
+  }
+
+  saved else panic("a file that was saved has been revised")
+}
+
+fn report(revisions: [Revision]) {
+  for revised in revisions {
+    for warning in revised.warnings { Log.line(system.unquoted_line(warning)) }
+    for line in revised.report_lines() { Console.print(printf.replace_control_chars(line)) }
+  }
+}
+
 fn run(command: Command) {
   match command {
+    :apply(files, options) => apply(files, options)
     :expand(files, options) => expand(files, options)
   }
 }
@@ -52,6 +125,10 @@ fn main() -> u8 {
       Mistake(one) => report_mistakes([one])
       Mistakes(several) => report_mistakes(several.all)
       io.Error(e) => io.report(2, "holdings: {e}")
+      SaveFailed(e) => io.report(
+        3,
+        "holdings: couldn't save {system.unquoted_line(e.reason)}; run again to finish",
+      )
     }
   }
 
