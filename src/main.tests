@@ -145,6 +145,17 @@ test "whatever fails, a file is the old one or the new one" with scenarios {
   })
 }
 
+test "a run over two files that's cut short is finished by running it again" with scenarios {
+  watched = each("mar", "quay")
+  with_tool(() => {
+    write_file("in", "MAR J: v.7:no.3\nQUAY J: v.4 [torn]")
+    write_file("out", "MAR J: v.1\nQUAY J: v.4:no.1")
+    check_all_or_nothing("apply --history h --arrivals in --withdrawals out mar quay", reads: [
+      "expand --history h {watched}",
+    ])
+  })
+}
+
 table Concurrent | arguments: Str {
   receive        | "apply --history h --arrivals in mar"
   withdraw       | "apply --history h --withdrawals out mar"

@@ -124,3 +124,30 @@ test "every set of the sample's issues reads back the same, in every style" {
 test "an unknown style is refused" {
   expect style.parse(each("", "terse", "prose, dates")) fails Mistake { .. }
 }
+
+test "a statement with any one slip is refused, or else can be written again" {
+  journal = sample()
+  valid = each(
+    "v.1(1990)-v.2:no.2/3 [a],v.3:no.3/v.4:no.1-3; n.s. v.1-3/4 (2000-2001/02), lacking v.1:no.2",
+    "issues 1 to 2 of volume 1, volumes 2 to 4; new series, issue 2 of volume 3/4",
+  )
+
+  slip = each("", "0", "2", "5", "-", "/", ",", ";", ":", "[", "]", "(", ")", " ", "é")
+  for at in 0..valid.size {
+    held = expand("{valid[..at]}{slip}{valid[at + 1..]}", journal) catch _ { continue }
+    expect expands_to(compress(held, journal, style.parse("prose, lacking, years")), journal, held)
+  }
+}
+
+test "a history with any one slip is refused, or else its issues can be written" {
+  slip = each("", "0", "2", "9", "-", "/", ",", ";", ":", "(", ")", " ", "\n", "#")
+  for at in 0..sample_history.size {
+    text = "{sample_history[..at]}{slip}{sample_history[at + 1..]}"
+    histories = history.parse([Source { name: "history", text }]) catch _ { continue }
+    journal = histories.journal("J") catch _ { continue }
+    for pattern in ["#", "#.", "a#"] {
+      held = drawn(pattern.repeat(journal.issue_count()).first_bytes(journal.issue_count()))
+      expect expands_to(compress(held, journal, style.parse("compact, years")), journal, held)
+    }
+  }
+}

@@ -1,0 +1,157 @@
+// Compares whole revisions with a model, on generated journals. The model writes its input one
+// issue at a time, and reads the revised statement with a small reader of its own.
+import ./source { Source }
+
+type Opens = nothing | volume | series
+type Form = single | double | unpublished
+
+table Piece | note: Str? {
+  absent    | none
+  plain     | ""
+  torn      | " [torn]"
+  stored    | " [annex]"
+}
+
+data Plan { opens: Opens, form: Form, before: Piece, arrival: Piece, is_withdrawn: Bool }
+data Issue { series: Int, volume: Text, name: Text, plan: Plan }
+
+fn Plan.after(self) -> Str? {
+  if @is_withdrawn { none } else { @before.note else @arrival.note }
+}
+
+// Returns the text of a history, and the issues that it published.
+fn publish(plans: [Plan]) -> (Text, List<Issue>) {
+  var text = "journal J\n", exceptions = "", issues = List<Issue>()
+  var series = 1, volume = 1, numbers = 0
+  for at, plan in plans {
+    numbers += 1
+    var name = "v.{volume}:no.{numbers}"
+    if plan.form == :double {
+      numbers += 1
+      name += "/{numbers}"
+      exceptions += "ser.{series} {name} combined\n"
+    }
+
+    if plan.form == :unpublished {
+      exceptions += "ser.{series} {name} unpublished\n"
+    } else {
+      issues.push(Issue { series, volume: "v.{volume}", name, plan })
+    }
+
+    next = plans.get(at + 1)?.opens else :volume
+    if next == :nothing { continue }
+    text += "ser.{series} v.{volume} ({1900 + at}) {numbers} issues\n{exceptions}"
+    exceptions = ""
+    numbers = 0
+    volume = if next == :series { 1 } else { volume + 1 }
+    if next == :series { series += 1 }
+  }
+
+  (text, issues)
+}
+
+// Returns the positions that a range such as "v.1-3" or "v.1:no.2-v.3" covers.
+fn positions(range: Str, series: Str, issues: [Issue]) -> List<Int> {
+  (from, rest) = range.cut('-')
+  end = rest else from
+  to: Text = if end.starts_with("v.") { end } else { "{from.cut_last('.').0}.{end}" }
+  first = issues.find_where(issue => issue.is_named(series, from)) else panic("an unknown start")
+  last = issues.find_last_where(issue => issue.is_named(series, to)) else panic("an unknown end")
+  List.filled_by(last + 1 - first, offset => first + offset)
+}
+
+fn Issue.is_named(self, series: Str, name: Str) -> Bool {
+  series == "ser.{@series}" and (name == @name or name == @volume)
+}
+
+data Reading { notes: List<Text?>, range_count: Int = 0 }
+
+fn read_compact(written: Str, issues: [Issue]) -> Reading {
+  var reading = Reading { notes: List.filled(issues.size, none) }
+  if written == "none" { return reading }
+  for clause in written.split_text("; ") {
+    (series, some(ranges)) = clause.cut(' ') else panic("a clause without its series")
+    (held, lacking) = ranges.cut_text(", lacking ")
+    for item in held.split(',') {
+      range = item.cut(' ').0
+      for at in positions(range, series, issues) { reading.notes[at] = item[range.size..] }
+      reading.range_count += 1
+    }
+
+    gaps = lacking else continue
+    for range in gaps.split(',') {
+      for at in positions(range, series, issues) { reading.notes[at] = none }
+    }
+  }
+
+  reading
+}
+
+fn Issue.cited(self, piece: Piece) -> Text? { "ser.{@series} {@name}{try piece.note}" }
+
+fn change_list(citations: [Text], direction: changes.Direction) -> List<Change> {
+  changes.parse(
+    [Source { name: "list", text: citations.map(each => "L J: {each}\n").join("") }],
+    direction,
+  )
+}
+
+fn check_revision(plans: [Plan], lists_lacking: Bool) {
+  (history_text, issues) = publish(plans)
+  held = issues.filter_map(issue => issue.cited(issue.plan.before))
+  before: Text = if held.is_empty() { "none" } else { held.join(",").replace(",ser", "; ser") }
+  head = if lists_lacking {
+    "library L\nstyle compact, lacking\nJ: "
+  } else {
+    "library L\nstyle compact\nJ: "
+  }
+
+  arrivals = issues.filter_map(issue => issue.cited(issue.plan.arrival))
+  withdrawals =
+    issues.filter(issue => issue.plan.is_withdrawn).filter_map(issue => issue.cited(:plain))
+
+  revised = revise(
+    holdings.parse(Source { name: "file", text: head + before }),
+    change_list(withdrawals, :withdrawal) + change_list(arrivals.reversed(), :arrival),
+    history.parse([Source { name: "history", text: history_text }]),
+  )
+
+  after = revised.text.strip_prefix(head) else panic("the file's head has changed")
+  reading = read_compact(after, issues)
+  var fewest_ranges = 0
+  for at, issue in issues {
+    expect reading.notes[at] == issue.plan.after()
+    continues = issues.get(at - 1) is some(previous)
+      and previous.series == issue.series
+      and previous.plan.after() == issue.plan.after()
+    if issue.plan.after() is not none and not continues { fewest_ranges += 1 }
+  }
+
+  if issues.all(issue => issue.plan.after() == issue.plan.before.note) {
+    expect after == before
+  } else if lists_lacking {
+    expect reading.range_count <= fewest_ranges
+  } else {
+    expect reading.range_count == fewest_ranges
+  }
+}
+
+test "a revision matches the model" (plans: List<Plan>, lists_lacking: Bool) {
+  check_revision(plans, lists_lacking)
+}
+
+// Independent plans seldom make a range longer than an issue or two, so this repeats each one.
+test "a revision of long runs matches the model" (
+  stretches: List<(Plan, u8)>,
+  lists_lacking: Bool,
+) {
+  var plans = List<Plan>()
+  for (plan, length) in stretches {
+    plans.push(plan)
+    for _ in 0..length % 12 {
+      plans.push(Plan { ..plan, opens: if plans.size % 4 == 0 { :volume } else { :nothing } })
+    }
+  }
+
+  check_revision(plans, lists_lacking)
+}
