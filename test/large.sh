@@ -1,0 +1,25 @@
+#!/bin/sh
+set -eu
+# Revises 10,000 monthlies of 50 years each, and withdraws every other issue of a daily's 150 years.
+awk 'BEGIN {
+  print "library BIG\nstyle compact, lacking" > "holdings"
+  for (j = 1; j <= 10000; j++) {
+    print "journal J" j "\nv.1-50 (1971-2020) monthly, combining 7/8" > "history"
+    print "J" j ": v.1-20 [annex],v.21-49, lacking v.30:no.3" > "holdings"
+    print "BIG J" j ": v.30:no.3, v.50" > "arrivals"
+    print "BIG J" j ": v.1" > "withdrawals"
+  }
+
+  print "journal DAILY\nv.1-150 (1871-2020) 365 issues" > "history"
+  print "DAILY: v.1-150" > "holdings"
+  for (v = 1; v <= 150; v++)
+    for (n = 2; n <= 365; n += 2) print "BIG DAILY: v." v ":no." n > "halves"
+}'
+
+"$PROGRAM" apply --history history --arrivals arrivals \
+  --withdrawals withdrawals --withdrawals halves holdings > report
+test "$(grep -c ': v.2-20 \[annex\],v.21-50$' holdings)" = 10000
+test "$("$PROGRAM" expand --history history holdings | grep -c 'lacking$')" = 27300
+
+"$PROGRAM" apply --history history --arrivals halves holdings > report
+grep -qx 'DAILY: v.1-150' holdings
