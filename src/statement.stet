@@ -31,14 +31,26 @@ fn resolve(text: Str, journal: Journal) -> Outline {
     }
   }
 
+  check_notes_are_kept(listed)
   listed
+}
+
+// In "v.1-12, lacking v.3; v.3:no.2 [torn]", the note has no issue to stay with.
+fn check_notes_are_kept(listed: Outline) {
+  for run in listed.runs {
+    if not run.notes.is_empty() and is_covered(run.issues, listed.lacking, gap => gap) {
+      fail Mistake("the note [{run.notes.keys()[0]}] is only on issues that are lacking")
+    }
+  }
 }
 
 fn add_run(edit listed: Outline, range: Citation, issues: Stretch) {
   if issues.length() == 0 { fail Mistake("{range.from.first} was never published") }
 
   // In "v.1-12, lacking v.3; v.5", the cataloger may well have meant that v.5 is lacking.
-  if range.notes.is_empty() and not listed.lacking.is_empty() and is_listed(listed, issues) {
+  if range.notes.is_empty()
+      and not listed.lacking.is_empty()
+      and listed.runs.any(run => run.issues.overlaps(issues)) {
     fail Mistake("{range.from.first} is listed twice (if it's lacking, put a comma before it)")
   }
 
@@ -51,18 +63,18 @@ fn add_gap(edit listed: Outline, range: Citation, issues: Stretch) {
   }
 
   // In "v.1-12, lacking v.3, v.14", the cataloger may well have meant that v.14 is held.
-  if not is_listed(listed, issues) {
+  if not is_covered(issues, listed.runs, run => run.issues) {
     fail Mistake("{range.from.first} is lacking, but isn't within the ranges before it")
   }
 
   listed.lacking.push(issues)
 }
 
-fn is_listed(listed: Outline, issues: Stretch) -> Bool {
+fn is_covered<T>(issues: Stretch, items: [T], issues_of: fn(T) -> Stretch) -> Bool {
   var next = issues.start
   while next < issues.end {
-    run = listed.runs.first_where(each => each.issues.has(next)) else return false
-    next = run.issues.end
+    item = items.first_where(each => issues_of(each).has(next)) else return false
+    next = issues_of(item).end
   }
 
   true

@@ -57,6 +57,13 @@ test "a statement whose meaning is in doubt is refused" {
   expect complaint("v.1-4, lacking v.2 [annex]") == "v.2 is lacking, so it can't have a note"
 }
 
+test "'lacking' doesn't quietly cancel a range that's said to be held" {
+  text = each("v.1-4, lacking v.2; v.2:no.1 [torn]", "v.1-4, v.2:no.1 [torn], lacking v.2")
+  expect complaint(text) == "the note [torn] is only on issues that are lacking"
+  expect complaint("v.1-2, lacking v.2; v.2-4")
+    == "v.2 is listed twice (if it's lacking, put a comma before it)"
+}
+
 fn written(picture: Str, house_style: Str = "compact") -> Text {
   compress(pictured(picture), sample(), style.parse(house_style))
 }
