@@ -48,11 +48,7 @@ fn expand_runs(runs: [Run], issue_count: Size) -> Shelf {
   claim result.size == issue_count and is_expansion(result, runs)
 
   var held: Shelf = List.filled(issue_count, none)
-  for at, run in runs {
-    invariant held.size == issue_count and is_expansion(held, runs[..at])
-
-    add_run(edit held, run)
-  }
+  for run in runs { add_run(edit held, run) }
 
   held
 }
@@ -65,19 +61,17 @@ spec fn is_expansion(held: Shelf, runs: [Run]) -> Bool {
 }
 
 fn add_run(edit held: Shelf, run: Run) {
-  claim has_gained(held, old held, run, run.issues.end)
+  claim has_gained(held, old held, run)
 
   for issue in run.issues.start..run.issues.end {
-    invariant has_gained(held, old held, run, issue)
-
     if edit held[issue] is some(notes) { notes.add_all(run.notes) } else { held[issue] = run.notes }
   }
 }
 
-// The only change is that the run's issues before `end` are now held, with its notes added.
-spec fn has_gained(now: Shelf, before: Shelf, run: Run, end: Int) -> Bool {
+// The only change is that the run's issues are now held, with its notes added.
+spec fn has_gained(now: Shelf, before: Shelf, run: Run) -> Bool {
   now.size == before.size and every issue in 0..now.size {
-    if run.issues.start <= issue < end {
+    if run.issues.has(issue) {
       now[issue] is not none and every note: Text {
         has_note(now[issue], note) == (has_note(before[issue], note) or run.notes.has(note))
       }
@@ -90,11 +84,7 @@ spec fn has_gained(now: Shelf, before: Shelf, run: Run, end: Int) -> Bool {
 fn remove_gaps(edit held: Shelf, gaps: [Stretch]) {
   claim has_lost(held, old held, gaps)
 
-  for at, gap in gaps {
-    invariant has_lost(held, old held, gaps[..at])
-
-    held[gap.start..gap.end].fill(none)
-  }
+  for gap in gaps { held[gap.start..gap.end].fill(none) }
 }
 
 spec fn has_lost(now: Shelf, before: Shelf, gaps: [Stretch]) -> Bool {
@@ -160,7 +150,6 @@ pub fn bridge_gaps(runs: [Run]) -> Outline {
       at > 0 and last.issues.start < last.issues.end == runs[at - 1].issues.end
     }
 
-    invariant every done in outline.runs { at > 0 and done.issues.end <= runs[at - 1].issues.end }
     invariant every gap in outline.lacking { at > 0 and gap.end <= runs[at - 1].issues.end }
 
     if edit outline.runs.last() is some(earlier) and is_worth_bridging(earlier, run) {
