@@ -21,3 +21,22 @@
 5. Whatever the changes don't affect stays in my file exactly as I wrote it.
 6. A mistake in the input changes no file, and a crash or a second run at the same time never
    leaves my file half written or loses a change.
+
+## Other rules
+- Receiving an issue that's already held gives a warning, and the arrival's notes aren't added.
+  Withdrawing one that isn't held gives a warning too.
+- A withdrawn issue's notes go with it. A withdrawal or a lacking issue can't have a note.
+- To hold, receive or withdraw an issue that the history doesn't have is a mistake. A range may
+  span or end on unpublished issues, and "lacking" one is dropped when the statement is revised.
+- A slash that the history doesn't have, as in `no.3/4` for two separate issues, is a mistake.
+- What's lacking has to be within the ranges before it.
+- Parentheses hold only years. Anything else in them, such as a month, is refused and not dropped.
+- A change for a library whose file wasn't given is a mistake, and so are two files for one library.
+- A statement whose issues don't change keeps its wording. One that no change names isn't even
+  read, and needs no history.
+- A journal that's new to a library is added at the end of its file. One that's wholly withdrawn
+  keeps its line, as `none`.
+- A revised statement has one part for each series, with semicolons between them.
+- In a `lacking` style, a gap still breaks the range if the notes on its two sides differ, or if it
+  has more issues than the two ranges beside it together.
+- Each file is saved whole or not at all, but a crash can come between two files.
