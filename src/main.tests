@@ -121,6 +121,96 @@ test "a statement that isn't affected needn't be understood" with scenarios {
   })
 }
 
+const annual = "v.1-60 (1950-2009) annual"
+
+const overstated =
+  "volumes 1 to 46, lacking volumes 2 to 3, volumes 5 to 9, volumes 11 to 21, volumes 23 to 45"
+
+// Revises one statement, and checks what's printed and what's saved.
+fn check_rewrite(
+  house_style: Str,
+  before: Str,
+  after: Str,
+  arrives: Str = "none",
+  withdrawn: Str = "none",
+  published: Str = annual,
+) {
+  with_tool(() => {
+    head = "library MAR\nstyle {house_style}\n"
+    write_file("h", "journal ALM\n{published}\n")
+    write_file("mar", "{head}ALM: {before}\n")
+    expect run_apply("MAR ALM: {arrives}", "MAR ALM: {withdrawn}", "mar")
+      == CommandResult { stdout: "MAR ALM\n- {before}\n+ {after}\n" }
+    expect read_file("mar") == "{head}ALM: {after}\n"
+  })
+}
+
+test "scattered volumes aren't written as one long run" with scenarios {
+  check_rewrite(
+    "prose, lacking",
+    before: "volume 1, volume 4, volume 10, volume 22",
+    after: "volumes 1 to 4, volume 10, volume 22, volume 46, lacking volumes 2 to 3",
+    arrives: "v.46",
+  )
+}
+
+test "a gap as long as its neighbors is lacking, and a longer one breaks the range" with scenarios {
+  (before, withdrawn, after) = each(
+    ("v.1-19", "v.11, v.14-17", "v.1-19, lacking v.11,v.14-17"),
+    ("v.1-20", "v.11, v.14-18", "v.1-13,v.19-20, lacking v.11"),
+  )
+
+  check_rewrite("compact, lacking", before, after, withdrawn: withdrawn)
+}
+
+test "a gap counts a combined issue once, and an unpublished one not at all" with scenarios {
+  check_rewrite(
+    "compact, lacking",
+    before: "v.1-v.5:no.1",
+    after: "v.1-v.4:no.1,v.5:no.1, lacking v.2:no.3,v.3",
+    withdrawn: "v.2:no.3, v.3, v.4:no.2-4",
+    published: "v.1-6 (1990-1995) quarterly\nv.3:no.1/2 combined\nv.3:no.3 unpublished",
+  )
+}
+
+test "a gap's neighbors stop where the notes change" with scenarios {
+  check_rewrite(
+    "compact, lacking",
+    before: "v.1-10,v.11-17 [annex],v.18-30",
+    after: "v.1-10,v.11-13 [annex],v.17 [annex],v.18-30, lacking v.12",
+    withdrawn: "v.12, v.14-16",
+  )
+}
+
+test "a stray issue doesn't extend a lapsed subscription" with scenarios {
+  check_rewrite(
+    "abbreviated, lacking, years",
+    before: "vols. 1-10 (1980-1989), lacking vol. 10 no. 6 (1989)",
+    after: "vols. 1-10 (1980-1989), vol. 20 no. 1 (1999), lacking vol. 10 no. 6 (1989)",
+    arrives: "v.20:no.1",
+    published: "v.1-30 (1980-2009) monthly",
+  )
+}
+
+test "a statement that lists long gaps is left alone if its issues don't change" with scenarios {
+  with_tool(() => {
+    write_file("h", "journal ALM\n{annual}\n")
+    write_file("mar", "{marlow_head}ALM: {overstated}\n")
+    expect run_apply("MAR ALM: v.46")
+      == CommandResult { stderr: "in:1: warning: already held: v.46:no.1 (1995)\n" }
+    expect read_file("mar") == "{marlow_head}ALM: {overstated}\n"
+  })
+}
+
+test "a statement that lists long gaps is broken at them once its issues change" with scenarios {
+  check_rewrite(
+    "prose, lacking",
+    before: overstated,
+    after: "volumes 1 to 4, volume 10, volume 22, volumes 46 to 47, lacking volumes 2 to 3",
+    arrives: "v.47",
+  )
+}
+
 test "a mistake anywhere leaves every file alone" with scenarios {
   with_tool(() => {
     good = "MAR J: v.7:no.3\n"
