@@ -141,13 +141,26 @@ pub spec fn is_apart(earlier: Run, later: Run) -> Bool {
 pub fn bridge_gaps(runs: [Run]) -> Outline {
   require every at in 1..runs.size { runs[at - 1].issues.end <= runs[at].issues.start }
   require every run in runs { run.issues.start < run.issues.end }
+
+  // The same issues are held, and each has the same notes.
   claim every issue: Int { result.holds(issue) == covers(runs, issue) }
+  claim keeps_notes(result, runs)
+
+  // A gap is listed exactly when its own two neighbors call for it.
+  claim every gap: Stretch { result.lacking.has(gap) == is_short_gap(gap, runs) }
 
   var outline = Outline {}
   for at, run in runs {
     invariant every issue: Int { outline.holds(issue) == covers(runs[..at], issue) }
+    invariant keeps_notes(outline, runs[..at])
+    invariant every gap: Stretch { outline.lacking.has(gap) == is_short_gap(gap, runs[..at]) }
+    invariant every range in outline.runs { at > 0 and range.issues.end <= runs[at - 1].issues.end }
     invariant if outline.runs.last() is some(last) {
-      at > 0 and last.issues.start < last.issues.end == runs[at - 1].issues.end
+      at > 0
+        and last.issues.start < last.issues.end == runs[at - 1].issues.end
+        and last.notes == runs[at - 1].notes
+    } else {
+      at == 0
     }
 
     invariant every gap in outline.lacking { at > 0 and gap.end <= runs[at - 1].issues.end }
@@ -161,6 +174,46 @@ pub fn bridge_gaps(runs: [Run]) -> Outline {
   }
 
   outline
+}
+
+pub spec fn keeps_notes(outline: Outline, runs: [Run]) -> Bool {
+  every issue: Int {
+    every note: Text {
+      (outline.holds(issue) and gives_note(outline.runs, issue, note))
+        == gives_note(runs, issue, note)
+    }
+  }
+}
+
+// The two runs that touch the gap have the same notes, and at least as many issues as it has.
+pub spec fn is_short_gap(gap: Stretch, runs: [Run]) -> Bool {
+  any at in 1..runs.size {
+    runs[at - 1].issues.end == gap.start < gap.end == runs[at].issues.start
+      and runs[at - 1].notes == runs[at].notes
+      and gap.length() <= runs[at - 1].issues.length() + runs[at].issues.length()
+  }
+}
+
+// What a reader finds on the shelf: right beside any gap that's listed as lacking, there are at
+// least as many issues as it's missing.
+pub proof fn no_long_gap_is_listed(held: Shelf, part: Stretch, gap: Stretch) {
+  require part.start <= part.end <= held.size
+  require bridge_gaps(compress(held, part)).lacking.has(gap)
+  claim any first in part.start..gap.start {
+    any end in gap.end + 1..=part.end {
+      are_all_held(held, first, gap.start)
+        and are_all_held(held, gap.end, end)
+        and gap.end - gap.start <= (gap.start - first) + (end - gap.end)
+    }
+  }
+
+  runs = compress(held, part)
+  prove is_short_gap(gap, runs)
+  prove every run in runs { are_all_held(held, run.issues.start, run.issues.end) }
+}
+
+pub spec fn are_all_held(held: Shelf, start: Int, end: Int) -> Bool {
+  every issue in start..end { held.get(issue) is some(some(_)) }
 }
 
 // A long gap still breaks the range, since "v.1-50, lacking v.2-49" would mislead a reader.

@@ -64,7 +64,7 @@ fn Issue.is_named(self, series: Str, name: Str) -> Bool {
   series == "ser.{@series}" and (name == @name or name == @volume)
 }
 
-data Reading { notes: List<Text?>, range_count: Int = 0 }
+data Reading { notes: List<Text?>, range_count: Int = 0, lacking: List<List<Int>> = [] }
 
 fn read_compact(written: Str, issues: [Issue]) -> Reading {
   var reading = Reading { notes: List.filled(issues.size, none) }
@@ -80,11 +80,32 @@ fn read_compact(written: Str, issues: [Issue]) -> Reading {
 
     gaps = lacking else continue
     for range in gaps.split(',') {
-      for at in positions(range, series, issues) { reading.notes[at] = none }
+      gap = positions(range, series, issues)
+      for at in gap { reading.notes[at] = none }
+      reading.lacking.push(gap)
     }
   }
 
   reading
+}
+
+// Returns the positions in each gap that a lacking style has to list.
+fn gaps_to_list(issues: [Issue]) -> List<List<Int>> {
+  blocks = issues.chunks_by(issue => (issue.series, issue.plan.after()))
+  var gaps = List<List<Int>>(), start = 0
+  for at in 2..blocks.size {
+    (left, gap, right) = (blocks[at - 2], blocks[at - 1], blocks[at])
+    start += left.size
+    is_listed = gap[0].plan.after() is none
+      and left[0].series == right[0].series
+      and left[0].plan.after() == right[0].plan.after()
+      and left.size + right.size >= gap.size
+    if is_listed {
+      gaps.push(List.filled_by(gap.size, offset => start + offset))
+    }
+  }
+
+  gaps
 }
 
 fn Issue.cited(self, piece: Piece) -> Text? { "ser.{@series} {@name}{try piece.note}" }
@@ -129,10 +150,10 @@ fn check_revision(plans: [Plan], lists_lacking: Bool) {
 
   if issues.all(issue => issue.plan.after() == issue.plan.before.note) {
     expect after == before
-  } else if lists_lacking {
-    expect reading.range_count <= fewest_ranges
   } else {
-    expect reading.range_count == fewest_ranges
+    gaps: List<List<Int>> = if lists_lacking { gaps_to_list(issues) } else { [] }
+    expect reading.lacking == gaps
+    expect reading.range_count == fewest_ranges - gaps.size
   }
 }
 
@@ -150,6 +171,43 @@ test "a revision of long runs matches the model" (
     plans.push(plan)
     for _ in 0..length % 12 {
       plans.push(Plan { ..plan, opens: if plans.size % 4 == 0 { :volume } else { :nothing } })
+    }
+  }
+
+  check_revision(plans, lists_lacking)
+}
+
+// Nor do they often put several gaps between runs with the same notes, so this follows each run
+// with a gap of up to seven issues, and seldom changes the notes or the series.
+test "a revision that leaves many gaps matches the model" (
+  stretches: List<(Plan, u8, u8)>,
+  lists_lacking: Bool,
+) {
+  var plans = List<Plan>(), piece = Piece.plain
+  for at, (plan, kept, withdrawn) in stretches {
+    may_change = at % 4 == 3
+    if may_change { piece = plan.before }
+    held = Plan {
+      opens: :nothing,
+      form: :single,
+      before: piece,
+      arrival: :absent,
+      is_withdrawn: false,
+    }
+
+    plans.push(Plan {
+      ..held,
+      opens: if may_change { plan.opens } else { :volume },
+      form: plan.form,
+    })
+
+    for _ in 0..kept % 3 { plans.push(held) }
+    for offset in 0..withdrawn % 8 {
+      plans.push(Plan {
+        ..held,
+        form: if offset == 1 { plan.form } else { :single },
+        is_withdrawn: true,
+      })
     }
   }
 
