@@ -21,6 +21,10 @@
 5. Whatever the changes don't affect stays in my file exactly as I wrote it.
 6. A mistake in the input changes no file, and a crash or a second run at the same time never
    leaves my file half written or loses a change.
+7. A revised statement never lists as lacking a gap that has more issues than its two neighbors
+   together. Those are the unbroken runs of held issues that touch it.
+8. Whether a gap is listed or breaks the range, I hold the same issues, and each keeps exactly its
+   notes.
 
 ## Other rules
 - Receiving an issue that's already held gives a warning, and the arrival's notes aren't added.
@@ -37,6 +41,4 @@
 - A journal that's new to a library is added at the end of its file. One that's wholly withdrawn
   keeps its line, as `none`.
 - A revised statement has one part for each series, with semicolons between them.
-- In a `lacking` style, a gap still breaks the range if the notes on its two sides differ, or if it
-  has more issues than the two ranges beside it together.
 - Each file is saved whole or not at all, but a crash can come between two files.

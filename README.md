@@ -54,7 +54,14 @@ The style is `compact`, `abbreviated` or `prose`, and may add `lacking`, `years`
 | `abbreviated, lacking` | `vols. 1-12, lacking vol. 7 no. 3` |
 | `prose, lacking` | `volumes 1 to 12, lacking issue 3 of volume 7` |
 
-Any style is understood in any file.
+A gap's neighbors are the two unbroken runs of held issues that touch it. Each stops at the next
+gap, change of notes or change of series. A `lacking` style lists a gap exactly when its neighbors
+are in one series, have the same notes, and together hold at least as many issues as the gap has.
+Any other gap breaks the range, as in `v.1-4,v.10, lacking v.2-3`. A combined issue counts once, and
+an unpublished one doesn't count.
+
+Any style is understood in any file, however long the gaps that it lists. A statement keeps its
+wording until its issues change.
 
 | A statement may have | Meaning |
 |-|-|
@@ -103,7 +110,10 @@ Each line has a library, a journal, and issues written as in a statement. Arriva
   exactly its notes, a new one has those that it arrived with, and repeating the changes does
   nothing more.
 - Compressing a series gives ranges of exactly its held issues, with their notes, and no two of them
-  could be joined. Listing gaps as `lacking` doesn't change which issues are held.
+  could be joined.
+- Within a series, a gap is listed as `lacking` exactly when its two neighbors have the same notes
+  and together hold at least as many issues as it has. Listing gaps changes neither which issues are
+  held nor their notes.
 
 It's also proved that a dry run saves nothing, and that nothing is saved until the step that works
 out every file's revision has succeeded.
@@ -112,7 +122,8 @@ out every file's revision has succeeded.
 program stops unless it gives the same issues and notes.
 
 **Only tested:** reading statements, lists and histories; matching cover numbers to issues, and so
-that unpublished ones are never gaps; the wording of each style; giving each change to the right
-statement; leaving the rest of a file alone; and surviving crashes and simultaneous runs. Whole
-revisions are compared with a separate model on generated journals. Revising 10,000 journals of 50
-years each takes about a second and 260 MB.
+that combined ones count once and unpublished ones are never gaps; dividing a journal into its
+series; the wording of each style; giving each change to the right statement; leaving the rest of a
+file alone; and surviving crashes and simultaneous runs. Whole revisions are compared with a
+separate model on generated journals. Revising 10,000 journals of 50 years each takes about a second
+and 260 MB.

@@ -137,7 +137,7 @@ pub spec fn is_apart(earlier: Run, later: Run) -> Bool {
     or (earlier.issues.end == later.issues.start and earlier.notes != later.notes)
 }
 
-// Joins runs that have the same notes across the gaps between them, and lists those as lacking.
+// Joins runs that have the same notes across short gaps, and lists those as lacking.
 pub fn bridge_gaps(runs: [Run]) -> Outline {
   require every at in 1..runs.size { runs[at - 1].issues.end <= runs[at].issues.start }
   require every run in runs { run.issues.start < run.issues.end }
@@ -165,9 +165,10 @@ pub fn bridge_gaps(runs: [Run]) -> Outline {
 
     invariant every gap in outline.lacking { at > 0 and gap.end <= runs[at - 1].issues.end }
 
-    if edit outline.runs.last() is some(earlier) and is_worth_bridging(earlier, run) {
-      outline.lacking.push(Stretch { start: earlier.issues.end, end: run.issues.start })
-      earlier.issues.end = run.issues.end
+    // The range so far may span earlier gaps, so only its last run is this gap's neighbor.
+    if edit outline.runs.last() is some(range) and is_worth_bridging(runs[at - 1], run) {
+      outline.lacking.push(Stretch { start: range.issues.end, end: run.issues.start })
+      range.issues.end = run.issues.end
     } else {
       outline.runs.push(run)
     }
