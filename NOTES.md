@@ -1,15 +1,7 @@
 # Notes
 
 ## Open questions
-- **Which file formats do the members use?** The spec names none, so the program has plain text
-  formats of its own, with statements modeled on the usual `v.7:no.3`. It doesn't read MARC.
-- **Is an issue that's both received and withdrawn in one run a replacement copy?** The spec says
-  "plus arrivals minus withdrawals", so it ends up not held, with a warning. To replace a damaged
-  copy, withdraw it in one run and receive it in the next.
-- **Should an arrival take the location of the range that it fills?** Notes "stay attached to the
-  same issues", so it doesn't. It has just the notes that the list of arrivals gives it.
-- **What does an open range such as `v.1-` hold?** It doesn't say which issues have come, so it's
-  refused until a cataloger closes it.
+None.
 
 ## Rules that must always hold
 1. My revised statement names exactly the issues that I had, plus arrivals, minus withdrawals.
@@ -27,6 +19,11 @@
    notes.
 
 ## Other rules
+- The formats are plain text, without MARC.
+- An issue that's both received and withdrawn in one run ends up not held, with a warning. To
+  replace a damaged copy, withdraw it in one run and receive it in the next.
+- An arrival has only the notes that its list gives it, and none from the range that it fills.
+- An open range such as `v.1-` is refused.
 - Receiving an issue that's already held gives a warning, and the arrival's notes aren't added.
   Withdrawing one that isn't held gives a warning too.
 - A withdrawn issue's notes go with it. A withdrawal or a lacking issue can't have a note.
