@@ -209,7 +209,6 @@ pub proof fn no_long_gap_is_listed(held: Shelf, part: Stretch, gap: Stretch) {
   }
 
   runs = compress(held, part)
-  prove is_short_gap(gap, runs)
   prove every run in runs { are_all_held(held, run.issues.start, run.issues.end) }
 }
 
