@@ -1,0 +1,110 @@
+// Draws a statement as a cataloger might write it, and works out what it means.
+import sim
+import ./periodical { Pair, Periodical, Series, Volume, one_in }
+import ./wording { End, Wording }
+
+// Each issue's notes in the order that they were written, or none if it isn't held.
+pub type Held = List<List<Text>?>
+
+pub data Statement { text: Text, held: Held }
+
+const possible_notes: List<Text> = ["annex", "torn", "été: v.2; lacking (maps), #3"]
+
+// `issues` has the published issues with any number from one end to the other.
+data Range { from: End, to: End, issues: List<Int>, notes: List<Text> = [] }
+
+// Names the number at this place by itself, by its issue's cover or by its volume. Also returns the
+// first and last places that the name takes in.
+fn draw_end(journal: Periodical, at: Int) -> (End, Int, Int) {
+  number = journal.numbers[at]
+  if one_in(3) {
+    places = List
+      .filled_by(journal.numbers.size, place => place)
+      .filter(place => journal.numbers[place].volume == number.volume)
+    return (:whole(draw_name(number.volume)), places[0], places[places.size - 1])
+  }
+
+  if number.issue is some(issue) and one_in(2) { return (wording.cover(journal, issue), at, at) }
+  (:issue(number, number), at, at)
+}
+
+// Either number of a double volume names all of it.
+fn draw_name(volume: Volume) -> Volume {
+  if not one_in(3) { return volume }
+  half = sim.one_of([volume.number.first, volume.number.last])
+  Volume { ..volume, number: Pair { first: half, last: half } }
+}
+
+fn draw_range(journal: Periodical, longest: Int) -> Range {
+  start = Sim.below(journal.numbers.size)
+  (from, first, _) = draw_end(journal, start)
+  (to, _, last) = draw_end(journal, min(start + Sim.below(longest), journal.numbers.size - 1))
+  Range { from, to, issues: journal.numbers[first..last + 1].filter_map(number => number.issue) }
+}
+
+// The ranges come in any order, and may overlap or run on into another series.
+pub fn draw(journal: Periodical, longest_range: Int, may_have_notes: Bool) -> Statement {
+  var held: Held = List.filled(journal.issue_count, none)
+  var ranges = List<Range>(), gaps = List<Range>()
+  for _ in 0..1 + Sim.below(3) {
+    var range = draw_range(journal, longest_range)
+    if range.issues.is_empty() { continue }
+    for _ in 0..2 {
+      if may_have_notes and one_in(4) { range.notes.push(sim.one_of(possible_notes)) }
+    }
+
+    for issue in range.issues { held[issue] = with_notes(held[issue], range.notes) }
+    ranges.push(range)
+  }
+
+  // What's lacking has to be within the ranges, and leave each note an issue to be on.
+  for _ in 0..Sim.below(5) {
+    gap = draw_range(journal, 2)
+    is_within = gap.issues.all(issue => ranges.any(range => range.issues.has(issue)))
+    keeps_notes = ranges.all(
+      range => range.notes.is_empty()
+        or range.issues.any(issue => held[issue] is not none and not gap.issues.has(issue))
+    )
+    if ranges.is_empty() or not is_within or not keeps_notes { continue }
+    for issue in gap.issues { held[issue] = none }
+    gaps.push(gap)
+  }
+
+  Statement { text: draw_words(ranges, gaps), held }
+}
+
+pub fn with_notes(had: List<Text>?, more: [Text]) -> List<Text> {
+  var notes = copy had else []
+  for note in more { notes.push_unique(note) }
+  notes
+}
+
+fn draw_words(ranges: [Range], gaps: [Range]) -> Text {
+  if ranges.is_empty() { return "none" }
+  words = sim.one_of(Wording.all)
+  var text = "", series = Series.original
+  for at, range in ranges + gaps {
+    if at > 0 {
+      text += if at == ranges.size { ", lacking " } else { ", " }
+    }
+
+    text += enter(edit series, range.from.series(), words)
+    if range.to.series() == series {
+      text += words.range(range.from, range.to)
+    } else {
+      text += words.end(range.from) + words.to()
+      text += enter(edit series, range.to.series(), words) + words.end(range.to)
+    }
+
+    if one_in(3) { text += wording.years(range.from, range.to) }
+    for note in range.notes { text += " [{note}]" }
+  }
+
+  text
+}
+
+// A series applies until another is named.
+fn enter(edit current: Series, next: Series, words: Wording) -> Text {
+  if replace(edit current, next) == next { return "" }
+  if next == :original { "o.s. " } else { words.series(next) }
+}

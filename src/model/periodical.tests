@@ -1,0 +1,128 @@
+// A journal that's drawn at random, with the text of its history. Like the rest of this folder, it
+// follows README.md and shares no code with the program.
+import sim
+
+pub fn one_in(chances: Size) -> Bool { Sim.below(chances) == chances - 1 }
+
+// One number or year, or a double one.
+pub data Pair { first: Int, last: Int }
+
+pub Pair is Shown {
+  fn text(self) -> Text {
+    if @first == @last { "{@first}" } else { "{@first}/{@last}" }
+  }
+}
+
+pub table Series | compact: Str | abbreviated: Str | prose: Str {
+  original       | ""           | ""               | ""
+  new            | "n.s. "      | "new ser. "      | "new series, "
+  third          | "ser.3 "     | "ser. 3 "        | "series 3, "
+}
+
+pub data Volume { series: Series, number: Pair, years: Pair, is_unfinished: Bool }
+
+// A number that a volume was meant to have, and which issue it came out in, if any.
+pub data Number { volume: Volume, number: Int, issue: Int? }
+
+pub data Periodical { key: Text, history: Text, numbers: List<Number> = [], issue_count: Int = 0 }
+
+// Returns the first and last numbers on an issue's cover.
+pub fn Periodical.cover(self, issue: Int) -> (Number, Number) {
+  own = @numbers.filter(number => number.issue == issue)
+  (own[0], own[own.size - 1])
+}
+
+// `joined` is a number that came out in one issue with the number before it.
+type Fate = issued | joined | unpublished
+data Planned { volume: Volume, number: Int, fate: Fate }
+
+pub fn draw(key: Str) -> Periodical {
+  var history = "journal {key} A Title\n", plan = List<Planned>()
+  line_count = 1 + Sim.below(5)
+  for line in 1..=line_count {
+    draw_volumes(edit history, edit plan, is_unfinished: line == line_count and one_in(3))
+  }
+
+  draw_exceptions(edit history, edit plan)
+  var periodical = Periodical { key, history }
+  for each in plan {
+    if each.fate == :issued { periodical.issue_count += 1 }
+    issue: Int? = if each.fate == :unpublished { none } else { periodical.issue_count - 1 }
+    periodical.numbers.push(Number { volume: each.volume, number: each.number, issue })
+  }
+
+  periodical
+}
+
+// Returns the next volume's series and number. It may start a series, or skip some numbers.
+fn draw_start(edit history: Text, previous: Volume?) -> (Series, Int) {
+  last = previous else return (if one_in(6) { :new } else { :original }, 1 + Sim.below(9))
+  if last.series != :third and one_in(4) { return (Series.all[Int(last.series) + 1], 1) }
+  next = last.number.last + 1
+  if not one_in(5) { return (last.series, next) }
+  history += "{last.series.compact}v.{next}-{next + 1} unpublished\n"
+  (last.series, next + 2)
+}
+
+// Adds one line of volumes.
+fn draw_volumes(edit history: Text, edit plan: List<Planned>, is_unfinished: Bool) {
+  (series, start) = draw_start(edit history, plan.last()?.volume)
+  is_double = one_in(5)
+  count = if is_double or is_unfinished { 1 } else { 1 + Sim.below(3) }
+  year = (plan.last()?.volume.years.last else 1995) + 1
+  split = if one_in(4) { 1 } else { 0 }
+  volumes = List.filled_by(count, at => Volume {
+    series,
+    number: Pair { first: start + at, last: if is_double { start + 1 } else { start + at } },
+    years: Pair { first: year + at, last: year + at + split },
+    is_unfinished,
+  })
+
+  (first, last) = (volumes[0], volumes[count - 1])
+  (frequency, size) =
+    sim.one_of([("annual", 1), ("semiannual", 2), ("3 issues", 3), ("quarterly", 4)])
+  history += if count == 1 {
+    "{series.compact}v.{first.number} ({first.years}) {frequency}"
+  } else {
+    "{series.compact}v.{first.number}-{last.number} ({first.years}-{last.years}) {frequency}"
+  }
+
+  runs_on = one_in(3)
+  is_combining = not runs_on and size >= 3 and one_in(3)
+  var number = plan.last()?.number else 24
+  if is_unfinished { history += " so far" }
+  if runs_on { history += ", numbered from {number + 1}" }
+  if is_combining { history += ", combining 2/3" }
+  history += "\n"
+  for volume in volumes {
+    if not runs_on { number = 0 }
+    for _ in 0..size {
+      number += 1
+      fate: Fate = if is_combining and number == 3 { :joined } else { :issued }
+      plan.push(Planned { volume, number, fate })
+    }
+  }
+}
+
+// Leaves some numbers unpublished, and combines others by twos and threes, even across volumes.
+fn draw_exceptions(edit history: Text, edit plan: List<Planned>) {
+  for first in 0..plan.size {
+    if not one_in(3) { continue }
+    last = first + sim.one_of([0, 0, 1, 1, 2])
+    series = plan[first].volume.series
+    is_free = plan.get(last)?.volume.series == series
+      and plan[first..last + 1].all(each => each.fate == :issued)
+      and plan.get(last + 1)?.fate != :joined
+    if not is_free { continue }
+    history += "{series.compact}{plan[first].name()}"
+    if first == last {
+      history += " unpublished\n"
+      plan[first].fate = :unpublished
+    } else {
+      history += "/{plan[last].name()} combined\n"
+      for at in first + 1..=last { plan[at].fate = :joined }
+    }
+  }
+}
+
+fn Planned.name(self) -> Text { "v.{@volume.number}:no.{@number}" }
