@@ -1,8 +1,11 @@
 // These tests run the real main on a simulated machine.
+import sim
 import server/scenarios {
   CommandResult, check_all_or_nothing, check_concurrent, read_file, run_command, start_command,
   write_file,
 }
+import ./model/catalog { Catalog }
+import ./model/cataloger { with_notes_in_order }
 
 const history_text = """
   journal J
@@ -260,5 +263,56 @@ test "two commands at once act as if one ran after the other" (
     write_file("in", "MAR J: v.7:no.3")
     write_file("out", "MAR J: v.2")
     check_concurrent(first.arguments, second.arguments)
+  })
+}
+
+// Passes `scene` the names of the libraries' files, which are their codes.
+fn with_catalog(drawn: Catalog, scene: fn(Str)) {
+  with_tool(() => {
+    write_file("h", drawn.histories)
+    for file in drawn.files { write_file(file.code, file.before) }
+    scene(drawn.files.map(file => file.code).join(" "))
+  })
+}
+
+fn contents(name: Str) -> Text { read_file(name) else panic("a library's file is gone") }
+
+test "a run over a drawn catalog prints and saves what the model does" (_run: u64) with scenarios {
+  set_time_limit(120s)
+  drawn = catalog.draw()
+  with_catalog(drawn, names => {
+    shown = run_apply(drawn.arrivals, drawn.withdrawals, "--dry-run {names}")
+    expect CommandResult { ..shown, stdout: with_notes_in_order(shown.stdout) }
+      == CommandResult { stdout: with_notes_in_order(drawn.report), stderr: drawn.warnings }
+    for file in drawn.files { expect contents(file.code) == file.before }
+
+    expect run_apply(drawn.arrivals, drawn.withdrawals, names) == shown
+    saved = drawn.files.map(file => contents(file.code))
+    for at, file in drawn.files {
+      expect with_notes_in_order(saved[at]) == with_notes_in_order(file.after)
+    }
+
+    again = run_apply(drawn.arrivals, drawn.withdrawals, names)
+    expect again.exit_code == 0 and again.stdout == ""
+    expect drawn.files.map(file => contents(file.code)) == saved
+  })
+}
+
+test "one bad line leaves every file of a drawn catalog alone" (_run: u64) with scenarios {
+  drawn = catalog.draw()
+  (library, key) = (sim.one_of(drawn.files).code, drawn.histories.words().list()[1])
+  bad = sim.one_of([
+    "{library} {key}: v.999",
+    "{library} {key}: v.1-",
+    "{library} ZED: v.1",
+    "ZED {key}: none",
+  ])
+
+  with_catalog(drawn, names => {
+    refused = run_apply(drawn.arrivals, drawn.withdrawals + bad, names)
+    expect refused.exit_code == 1 and refused.stdout == ""
+    expect refused.stderr.lines() is [only]
+      and only.starts_with("out:{drawn.withdrawals.count("\n") + 1}: ")
+    for file in drawn.files { expect contents(file.code) == file.before }
   })
 }

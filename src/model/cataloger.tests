@@ -10,6 +10,17 @@ pub data Statement { text: Text, held: Held }
 
 const possible_notes: List<Text> = ["annex", "torn", "été: v.2; lacking (maps), #3"]
 
+// No rule says which of a range's notes comes first, so this puts them in one order.
+pub fn with_notes_in_order(text: Str) -> Text {
+  var ordered: Text = text
+  for (earlier, later) in [(0, 1), (0, 2), (1, 2), (0, 2), (0, 1)] {
+    (first, second) = (possible_notes[earlier], possible_notes[later])
+    ordered = ordered.replace("[{second}] [{first}]", "[{first}] [{second}]")
+  }
+
+  ordered
+}
+
 // `issues` has the published issues with any number from one end to the other.
 data Range { from: End, to: End, issues: List<Int>, notes: List<Text> = [] }
 

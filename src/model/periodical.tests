@@ -32,6 +32,13 @@ pub fn Periodical.cover(self, issue: Int) -> (Number, Number) {
   (own[0], own[own.size - 1])
 }
 
+// Returns the issues that have a number in any of these volumes.
+pub fn Periodical.issues_where(self, is_wanted: fn(Volume) -> Bool) -> List<Int> {
+  var issues = @numbers.filter(each => is_wanted(each.volume)).filter_map(each => each.issue)
+  issues.dedup()
+  issues
+}
+
 // `joined` is a number that came out in one issue with the number before it.
 type Fate = issued | joined | unpublished
 data Planned { volume: Volume, number: Int, fate: Fate }
