@@ -20,7 +20,28 @@ pub fn Volume.label(self) -> Label { Label { series: @series, volume: @number, n
 
 pub type Journal {
   pub readonly volumes: List<Volume> = [],
-  issues: List<Stretch> = [],  // The slots of each published issue, in order.
+  issues: List<Stretch> = [],  // The slots of each published issue.
+}
+  // The volumes share out all the slots, in order.
+  claim every volume in @volumes { volume.slots.start <= volume.slots.end }
+  claim every at, volume in @volumes { volume.slots.start == slot_count(@volumes[..at]) }
+  claim every later in 0..@volumes.size {
+    every earlier in 0..later { @volumes[earlier].slots.end <= @volumes[later].slots.start }
+  }
+
+  // The issues are in order too, and no number is in two of them, so none is counted twice.
+  claim every issue in @issues { issue.start < issue.end <= slot_count(@volumes) }
+  claim every later in 0..@issues.size {
+    every earlier in 0..later { @issues[earlier].end <= @issues[later].start }
+  }
+
+spec fn slot_count(volumes: [Volume]) -> Int {
+  if volumes.size == 0 { 0 } else { volumes[volumes.size - 1].slots.end }
+}
+
+// Whether an issue fills any slot from `start` up to `end`.
+spec fn fills_any(issue: Stretch, start: Int, end: Int) -> Bool {
+  max(issue.start, start) < min(issue.end, end)
 }
 
 pub fn Journal.new() -> Journal { Journal {} }
@@ -32,6 +53,16 @@ pub fn Journal.next_slots(self, count: Size) -> Stretch {
 }
 
 pub fn Journal.add(edit self, volume: Volume) {
+  require (@volumes.last()?.slots.end else 0) == volume.slots.start <= volume.slots.end
+
+  // Each of the volume's numbers becomes an issue of its own.
+  claim if succeeds {
+    @volumes == old @volumes + [volume] and every issue: Stretch {
+      @issues.has(issue)
+        == ((old @issues).has(issue) or (issue.length() == 1 and volume.slots.has(issue.start)))
+    }
+  }
+
   if @volumes.last() is some(previous) {
     if previous.is_unfinished {
       fail Mistake("{previous.label()} is marked 'so far', so no volume can follow it")
@@ -51,6 +82,17 @@ pub fn Journal.add(edit self, volume: Volume) {
 
 // Records that the numbers from `first` to `last` came out as one issue.
 pub fn Journal.combine(edit self, first: Label, last: Label) {
+  claim @volumes == old @volumes
+
+  // One issue now has all these numbers, and the issues that had none of them are as they were.
+  claim if succeeds {
+    any slots: Stretch {
+      @spans(first, last, slots) and every issue: Stretch {
+        @issues.has(issue) == (issue == slots or (old self).has_outside(issue, slots))
+      }
+    }
+  }
+
   slots = @slots_between(first, last)
   if first.number is none or last.number is none or slots.length() < 2 {
     fail Mistake("a combined issue has two numbers, as in v.7:no.3/4")
@@ -63,11 +105,37 @@ pub fn Journal.combine(edit self, first: Label, last: Label) {
 }
 
 pub fn Journal.unpublish(edit self, first: Label, last: Label) {
+  claim @volumes == old @volumes
+
+  // No issue has any of these numbers now, and the other issues are as they were.
+  claim if succeeds {
+    any slots: Stretch {
+      @spans(first, last, slots)
+        and every issue: Stretch { @issues.has(issue) == (old self).has_outside(issue, slots) }
+    }
+  }
+
   _ = @remove_single_issues(@slots_between(first, last))
+}
+
+spec fn Journal.has_outside(self, issue: Stretch, slots: Stretch) -> Bool {
+  @issues.has(issue) and not fills_any(issue, slots.start, slots.end)
 }
 
 // Returns the position that they had.
 fn Journal.remove_single_issues(edit self, slots: Stretch) -> Size {
+  proved require slots.start <= slots.end
+  claim @volumes == old @volumes
+  claim if succeeds {
+    every issue: Stretch { @issues.has(issue) == (old self).has_outside(issue, slots) }
+  }
+
+  claim if succeeds and slots.start < slots.end {
+    every at, issue in @issues {
+      if at < result { issue.end <= slots.start } else { slots.end <= issue.start }
+    }
+  }
+
   found = @issues_in(slots)
   if @issues[found.start..found.end].count(issue => issue.length() == 1) != slots.length() {
     fail Mistake("some of these numbers are already combined or unpublished")
@@ -79,9 +147,45 @@ fn Journal.remove_single_issues(edit self, slots: Stretch) -> Size {
 
 // Returns the published issues in a range, which may be none.
 pub fn Journal.locate(self, range: Citation) -> Stretch {
+  claim if succeeds {
+    any slots: Stretch {
+      @spans(range.from.first, range.to.last, slots) and @are_in(result, slots)
+    }
+  }
+
   @check_point(range.from)
   @check_point(range.to)
   @issues_in(@slots_between(range.from.first, range.to.last))
+}
+
+// These are the label's slots: all of its volume's, or the one that has its issue number.
+spec fn Volume.has_label(self, label: Label, slots: Stretch) -> Bool {
+  @series == label.series
+    and @number.first <= label.volume.first <= label.volume.last <= @number.last
+    and if label.number is some(number) {
+      @slots.has(slots.start)
+        and slots.length() == 1
+        and number == @first_issue_number + (slots.start - @slots.start)
+    } else {
+      slots == @slots
+    }
+}
+
+// The slots run from the first label's to the last one's.
+spec fn Journal.spans(self, first: Label, last: Label, slots: Stretch) -> Bool {
+  (any from: Stretch { @has_label(first, from) and from.start == slots.start })
+    and any to: Stretch { @has_label(last, to) and to.end == slots.end }
+}
+
+spec fn Journal.has_label(self, label: Label, slots: Stretch) -> Bool {
+  any volume in @volumes { volume.has_label(label, slots) }
+}
+
+// These are the positions of just the issues that fill any of the slots.
+spec fn Journal.are_in(self, positions: Stretch, slots: Stretch) -> Bool {
+  positions.start <= positions.end <= @issues.size and every at, issue in @issues {
+    positions.has(at) == fills_any(issue, slots.start, slots.end)
+  }
 }
 
 // A year or a slash that disagrees with the history suggests that some other issue was meant.
@@ -115,6 +219,8 @@ fn Journal.volume_named(self, label: Label) -> Volume {
 }
 
 fn Journal.slots_of(self, label: Label) -> Stretch {
+  claim if succeeds { @has_label(label, result) }
+
   volume = @volume_named(label)
   number = label.number else return volume.slots
   offset = number - volume.first_issue_number
@@ -123,6 +229,9 @@ fn Journal.slots_of(self, label: Label) -> Stretch {
 }
 
 fn Journal.slots_between(self, first: Label, last: Label) -> Stretch {
+  claim if succeeds { @spans(first, last, result) }
+  claim if succeeds { result.start <= result.end <= slot_count(@volumes) }
+
   from = @slots_of(first)
   to = @slots_of(last)
   if to != from and to.end <= from.start { fail Mistake("{last} comes before {first}") }
@@ -131,6 +240,8 @@ fn Journal.slots_between(self, first: Label, last: Label) -> Stretch {
 
 // Returns the issues that fill any of these slots, so half of a combined issue names all of it.
 fn Journal.issues_in(self, slots: Stretch) -> Stretch {
+  claim if slots.start <= slots.end { @are_in(result, slots) }
+
   start = @issues.partition_point(issue => issue.end <= slots.start)
   end = @issues.partition_point(issue => issue.start < slots.end)
   Stretch { start, end: if slots.length() == 0 { start } else { end } }
