@@ -141,7 +141,6 @@ fn add_volumes(edit journal: Journal, range: Citation, pattern: Pattern) {
     fail Mistake("a double volume needs a line of its own")
   }
 
-  check_series(journal, first)
   count = if is_one_volume { 1 } else { numbers.count() }
   for index in 0..count {
     volume = Volume {
@@ -159,12 +158,6 @@ fn add_volumes(edit journal: Journal, range: Citation, pattern: Pattern) {
       journal.combine(Label { ..label, number: issue.first }, Label { ..label, number: issue.last })
     }
   }
-}
-
-fn check_series(journal: Journal, next: Label) {
-  is_current = journal.volumes.last()?.series == next.series
-  is_past = journal.volumes.any(volume => volume.series == next.series or next.series == :original)
-  if is_past and not is_current { fail Mistake("{next} is in a series that has ended") }
 }
 
 fn Pattern.first_issue_number(self, volume_index: Size) -> Size {

@@ -49,6 +49,10 @@ test "a history that's incomplete or contradicts itself is refused" {
   expect published("v.1 (1990) annual\nv.3 (1992) annual") == "h:3: v.3 doesn't follow v.1"
   expect published("v.1 (1990) annual\nn.s. v.1 (1991) annual\nv.2 (1992) annual")
     == "h:4: v.2 is in a series that has ended"
+  expect published("ser.1 v.1 (1990) annual\nser.2 v.1 (1991) annual\nser.1 v.2-3 (1992-93) annual")
+    == "h:4: ser.1 v.2 is in a series that has ended"
+  expect published("n.s. v.1 (1990) annual\nv.1 (1991) annual")
+    == "h:3: v.1 is in a series that has ended"
   expect published("v.1 (1990) 2 issues so far\nv.2 (1991) annual")
     == "h:3: v.1 is marked 'so far', so no volume can follow it"
   expect published("v.1-4 (1990-1991) monthly")

@@ -18,15 +18,31 @@ pub data Volume {
 
 pub fn Volume.label(self) -> Label { Label { series: @series, volume: @number, number: none } }
 
+pub fn Volume.is_well_formed(self) -> Bool {
+  @slots.start <= @slots.end
+    and @number.first <= @number.last
+    and not (@years is some(years) and years.last < years.first)
+}
+
 pub type Journal {
   pub readonly volumes: List<Volume> = [],
   issues: List<Stretch> = [],  // The slots of each published issue.
 }
   // The volumes share out all the slots, in order.
-  claim every volume in @volumes { volume.slots.start <= volume.slots.end }
+  claim every volume in @volumes { volume.is_well_formed() }
   claim every at, volume in @volumes { volume.slots.start == slot_count(@volumes[..at]) }
   claim every later in 0..@volumes.size {
     every earlier in 0..later { @volumes[earlier].slots.end <= @volumes[later].slots.start }
+  }
+
+  // A series isn't resumed once it has ended, and has no volume number twice.
+  claim every later in 0..@volumes.size {
+    every earlier in 0..later {
+      if @volumes[earlier].series == @volumes[later].series {
+        @volumes[later - 1].series == @volumes[later].series
+          and @volumes[earlier].number.last < @volumes[later].number.first
+      }
+    }
   }
 
   // The issues are in order too, and no number is in two of them, so none is counted twice.
@@ -53,7 +69,7 @@ pub fn Journal.next_slots(self, count: Size) -> Stretch {
 }
 
 pub fn Journal.add(edit self, volume: Volume) {
-  require (@volumes.last()?.slots.end else 0) == volume.slots.start <= volume.slots.end
+  require volume.is_well_formed(), volume.slots.start == (@volumes.last()?.slots.end else 0)
 
   // Each of the volume's numbers becomes an issue of its own.
   claim if succeeds {
@@ -64,6 +80,11 @@ pub fn Journal.add(edit self, volume: Volume) {
   }
 
   if @volumes.last() is some(previous) {
+    if previous.series != volume.series
+        and (volume.series == :original or @volumes.any(each => each.series == volume.series)) {
+      fail Mistake("{volume.label()} is in a series that has ended")
+    }
+
     if previous.is_unfinished {
       fail Mistake("{previous.label()} is marked 'so far', so no volume can follow it")
     }
@@ -153,6 +174,14 @@ pub fn Journal.locate(self, range: Citation) -> Stretch {
     }
   }
 
+  claim if @check_point(range.from) succeeds and @check_point(range.to) succeeds {
+    every slots: Stretch {
+      if @spans(range.from.first, range.to.last, slots) and slots.start < slots.end {
+        succeeds and @are_in(result, slots)
+      }
+    }
+  }
+
   @check_point(range.from)
   @check_point(range.to)
   @issues_in(@slots_between(range.from.first, range.to.last))
@@ -179,6 +208,11 @@ spec fn Journal.spans(self, first: Label, last: Label, slots: Stretch) -> Bool {
 
 spec fn Journal.has_label(self, label: Label, slots: Stretch) -> Bool {
   any volume in @volumes { volume.has_label(label, slots) }
+}
+
+// So what one claim says of a label's slots is about the same numbers as any other.
+pub proof fn a_label_has_one_meaning(journal: Journal, label: Label, one: Stretch, other: Stretch) {
+  claim if journal.has_label(label, one) and journal.has_label(label, other) { one == other }
 }
 
 // These are the positions of just the issues that fill any of the slots.
@@ -220,6 +254,9 @@ fn Journal.volume_named(self, label: Label) -> Volume {
 
 fn Journal.slots_of(self, label: Label) -> Stretch {
   claim if succeeds { @has_label(label, result) }
+  claim every slots: Stretch {
+    if @has_label(label, slots) { succeeds and result == slots }
+  }
 
   volume = @volume_named(label)
   number = label.number else return volume.slots
@@ -230,6 +267,10 @@ fn Journal.slots_of(self, label: Label) -> Stretch {
 
 fn Journal.slots_between(self, first: Label, last: Label) -> Stretch {
   claim if succeeds { @spans(first, last, result) }
+  claim every slots: Stretch {
+    if @spans(first, last, slots) and slots.start < slots.end { succeeds and result == slots }
+  }
+
   claim if succeeds { result.start <= result.end <= slot_count(@volumes) }
 
   from = @slots_of(first)
@@ -249,9 +290,18 @@ fn Journal.issues_in(self, slots: Stretch) -> Stretch {
 
 // Returns the numbering on an issue's cover.
 pub fn Journal.cover(self, issue: Size) -> Point {
+  claim @spans(result.first, result.last, @issues[issue])
+  claim result.first.number is not none and result.last.number is not none
+  claim @may_cite(result.first) and @may_cite(result.last)
+  claim @check_point(result) succeeds
+
   slots = @issues[issue]
   first = @volume_at(slots.start)
   last = @volume_at(slots.end - 1)
+  prove first.has_label(first.label_at(slots.start), Stretch { ..slots, end: slots.start + 1 })
+  prove last.has_label(last.label_at(slots.end - 1), Stretch { ..slots, start: slots.end - 1 })
+  prove @has_label(first.label_at(slots.start), Stretch { ..slots, end: slots.start + 1 })
+  prove @has_label(last.label_at(slots.end - 1), Stretch { ..slots, start: slots.end - 1 })
   Point {
     first: first.label_at(slots.start),
     last: last.label_at(slots.end - 1),
@@ -260,6 +310,8 @@ pub fn Journal.cover(self, issue: Size) -> Point {
 }
 
 fn Journal.volume_at(self, slot: Size) -> Volume {
+  claim @volumes.has(result) and result.slots.has(slot)
+
   @volumes[@volumes.partition_point(volume => volume.slots.end <= slot)]
 }
 
@@ -271,14 +323,63 @@ fn Volume.label_at(self, slot: Size) -> Label {
 pub fn Journal.ends(self, issues: Stretch) -> (Point, Point) {
   require issues.start < issues.end
 
+  // The numbers from one end to the other are in just these issues.
+  claim any slots: Stretch {
+    @spans(result.0.first, result.1.last, slots) and @are_in(issues, slots)
+  }
+
+  // No end is a number or a volume that was never published, or a volume that's still coming out.
+  claim @may_cite(result.0.first) and @may_cite(result.0.last)
+  claim @may_cite(result.1.first) and @may_cite(result.1.last)
+
+  // The range is accepted, with its years, and read as the same issues.
+  claim @locate(Citation { from: result.0, to: result.1 }) == issues
+
   // An issue that two volumes share may complete either of them.
   (first, last) = (@issues[issues.start], @issues[issues.end - 1])
   from = @whole_volume_at(first.start, issues) else @whole_volume_at(first.end - 1, issues)
   to = @whole_volume_at(last.end - 1, issues) else @whole_volume_at(last.start, issues)
-  (from else @cover(issues.start), to else @cover(issues.end - 1))
+  ends = (from else @cover(issues.start), to else @cover(issues.end - 1))
+  spec slots = Stretch {
+    start: (@whole_slots(first.start, issues)
+      else @whole_slots(first.end - 1, issues)
+      else first).start,
+    end: (@whole_slots(last.end - 1, issues) else @whole_slots(last.start, issues) else last).end,
+  }
+
+  prove @spans(ends.0.first, ends.1.last, slots)
+  prove @are_in(issues, slots)
+  prove fills_any(first, slots.start, slots.end) and fills_any(last, slots.start, slots.end)
+  prove @check_point(ends.0) succeeds and @check_point(ends.1) succeeds
+  prove every found: Stretch {
+    if @are_in(found, slots) { found == issues }
+  } by {
+    prove found.has(issues.start) and found.has(issues.end - 1)
+    prove fills_any(@issues[found.start], slots.start, slots.end)
+    prove fills_any(@issues[found.end - 1], slots.start, slots.end)
+  }
+
+  ends
+}
+
+spec fn Journal.whole_slots(self, slot: Size, held: Stretch) -> Stretch? {
+  if @whole_volume_at(slot, held) is none { none } else { @volume_at(slot).slots }
+}
+
+spec fn Journal.may_cite(self, label: Label) -> Bool {
+  any volume in @volumes {
+    (label.number is not none or not volume.is_unfinished) and any slots: Stretch {
+      volume.has_label(label, slots)
+        and any issue in @issues { fills_any(issue, slots.start, slots.end) }
+    }
+  }
 }
 
 fn Journal.whole_volume_at(self, slot: Size, held: Stretch) -> Point? {
+  proved require any issue in @issues { issue.has(slot) }
+  claim if result is some(point) { @may_cite(point.first) and @may_cite(point.last) }
+  claim if result is some(point) { @check_point(point) succeeds }
+
   volume = @volume_at(slot)
   issues = @issues_in(volume.slots)
 
