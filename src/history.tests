@@ -62,5 +62,7 @@ test "a history that's incomplete or contradicts itself is refused" {
   expect published("v.1-3 monthly") == "h:2: expected a line such as 'v.1-6 (1990-1995) quarterly'"
   expect published("v.1 (1990) quarterly\nv.1:no.1/2-3/4 combined")
     == "h:3: write a combined issue as v.7:no.3/4"
+  expect published("v.1 (1990) annual\nn.s. v.1 (1991) annual\nv.1:no.1/n.s. v.1:no.1 combined")
+    == "h:4: a combined issue can't be in two series"
   expect published("journal J") == "h:2: the journal J already has a history"
 }

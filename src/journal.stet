@@ -39,7 +39,7 @@ pub type Journal {
   claim every later in 0..@volumes.size {
     every earlier in 0..later {
       if @volumes[earlier].series == @volumes[later].series {
-        @volumes[later - 1].series == @volumes[later].series
+        (every at in earlier..later { @volumes[at].series == @volumes[later].series })
           and @volumes[earlier].number.last < @volumes[later].number.first
       }
     }
@@ -51,13 +51,25 @@ pub type Journal {
     every earlier in 0..later { @issues[earlier].end <= @issues[later].start }
   }
 
+  // No issue is in two series.
+  claim every issue in @issues { is_in_one_series(issue, @volumes) }
+
+spec fn is_in_one_series(slots: Stretch, volumes: [Volume]) -> Bool {
+  every one in volumes {
+    every other in volumes {
+      if fills_any(slots, one.slots) and fills_any(slots, other.slots) {
+        one.series == other.series
+      }
+    }
+  }
+}
+
 spec fn slot_count(volumes: [Volume]) -> Int {
   if volumes.size == 0 { 0 } else { volumes[volumes.size - 1].slots.end }
 }
 
-// Whether an issue fills any slot from `start` up to `end`.
-spec fn fills_any(issue: Stretch, start: Int, end: Int) -> Bool {
-  max(issue.start, start) < min(issue.end, end)
+spec fn fills_any(issue: Stretch, slots: Stretch) -> Bool {
+  max(issue.start, slots.start) < min(issue.end, slots.end)
 }
 
 pub fn Journal.new() -> Journal { Journal {} }
@@ -140,7 +152,7 @@ pub fn Journal.unpublish(edit self, first: Label, last: Label) {
 }
 
 spec fn Journal.has_outside(self, issue: Stretch, slots: Stretch) -> Bool {
-  @issues.has(issue) and not fills_any(issue, slots.start, slots.end)
+  @issues.has(issue) and not fills_any(issue, slots)
 }
 
 // Returns the position that they had.
@@ -217,9 +229,8 @@ pub proof fn a_label_has_one_meaning(journal: Journal, label: Label, one: Stretc
 
 // These are the positions of just the issues that fill any of the slots.
 spec fn Journal.are_in(self, positions: Stretch, slots: Stretch) -> Bool {
-  positions.start <= positions.end <= @issues.size and every at, issue in @issues {
-    positions.has(at) == fills_any(issue, slots.start, slots.end)
-  }
+  positions.start <= positions.end <= @issues.size
+    and every at, issue in @issues { positions.has(at) == fills_any(issue, slots) }
 }
 
 // A year or a slash that disagrees with the history suggests that some other issue was meant.
@@ -349,14 +360,14 @@ pub fn Journal.ends(self, issues: Stretch) -> (Point, Point) {
 
   prove @spans(ends.0.first, ends.1.last, slots)
   prove @are_in(issues, slots)
-  prove fills_any(first, slots.start, slots.end) and fills_any(last, slots.start, slots.end)
+  prove fills_any(first, slots) and fills_any(last, slots)
   prove @check_point(ends.0) succeeds and @check_point(ends.1) succeeds
   prove every found: Stretch {
     if @are_in(found, slots) { found == issues }
   } by {
     prove found.has(issues.start) and found.has(issues.end - 1)
-    prove fills_any(@issues[found.start], slots.start, slots.end)
-    prove fills_any(@issues[found.end - 1], slots.start, slots.end)
+    prove fills_any(@issues[found.start], slots)
+    prove fills_any(@issues[found.end - 1], slots)
   }
 
   ends
@@ -369,8 +380,7 @@ spec fn Journal.whole_slots(self, slot: Size, held: Stretch) -> Stretch? {
 spec fn Journal.may_cite(self, label: Label) -> Bool {
   any volume in @volumes {
     (label.number is not none or not volume.is_unfinished) and any slots: Stretch {
-      volume.has_label(label, slots)
-        and any issue in @issues { fills_any(issue, slots.start, slots.end) }
+      volume.has_label(label, slots) and any issue in @issues { fills_any(issue, slots) }
     }
   }
 }
@@ -390,8 +400,92 @@ fn Journal.whole_volume_at(self, slot: Size, held: Stretch) -> Point? {
 
 // Returns each series with its issues.
 pub fn Journal.series(self) -> List<(Series, Stretch)> {
-  @volumes.chunks_by(volume => volume.series).map(volumes => {
-    slots = Stretch { start: volumes[0].slots.start, end: volumes[volumes.size - 1].slots.end }
-    (volumes[0].series, @issues_in(slots))
-  })
+  // Every issue is in one of the parts.
+  claim every at in 0..@issues.size {
+    any part in result { part.1.has(at) }
+  }
+
+  claim every part in result { part.1.start <= part.1.end <= @issues.size }
+
+  // A series has one part, with just its own issues, so nothing else breaks a range.
+  claim result.all_distinct(part => part.0)
+  claim every part in result {
+    every at in 0..@issues.size { part.1.has(at) == @is_in_series(at, part.0) }
+  }
+
+  parts = @series_slots()
+  prove every issue in @issues {
+    any volume in @volumes { volume.slots.has(issue.start) }
+  } by {
+    slot_has_a_volume(self, issue.start, @volumes.size)
+  }
+
+  prove every part in parts {
+    every at, issue in @issues { fills_any(issue, part.1) == @is_in_series(at, part.0) }
+  } by {
+    if fills_any(issue, part.1) {
+      slot_has_a_volume(self, max(issue.start, part.1.start), @volumes.size)
+    }
+  }
+
+  parts.map(((series, slots)) => (series, @issues_in(slots)))
+}
+
+spec fn Journal.is_in_series(self, at: Int, series: Series) -> Bool {
+  @issues.get(at) is some(issue)
+    and any volume in @volumes { volume.series == series and fills_any(issue, volume.slots) }
+}
+
+proof fn slot_has_a_volume(journal: Journal, slot: Int, count: Int) {
+  require 0 <= count <= journal.volumes.size, 0 <= slot < slot_count(journal.volumes[..count])
+  claim any volume in journal.volumes { volume.slots.has(slot) }
+
+  if slot < journal.volumes[count - 1].slots.start { slot_has_a_volume(journal, slot, count - 1) }
+}
+
+fn Journal.series_slots(self) -> List<(Series, Stretch)> {
+  claim are_series_of(result, @volumes)
+
+  var parts = List<(Series, Stretch)>()
+  for at, volume in @volumes {
+    invariant are_series_of(parts, @volumes[..at])
+    invariant if parts.last() is some(last) {
+      at > 0
+        and last.0 == @volumes[at - 1].series
+        and last.1.end == @volumes[at - 1].slots.end
+        and every earlier in @volumes[..at] {
+          earlier.series == last.0 or earlier.slots.end <= last.1.start
+        }
+    } else {
+      at == 0
+    }
+
+    if edit parts.last() is some(part) and part.0 == volume.series {
+      part.1.end = volume.slots.end
+    } else {
+      parts.push((volume.series, volume.slots))
+    }
+  }
+
+  parts
+}
+
+// Each series is listed once, with the slots of all its volumes and of no others.
+spec fn are_series_of(parts: [(Series, Stretch)], volumes: [Volume]) -> Bool {
+  parts.all_distinct(part => part.0)
+    and (every volume in volumes {
+      any part in parts { part.0 == volume.series }
+    })
+    and (every part in parts {
+      any volume in volumes { part.0 == volume.series }
+    })
+    and every part in parts {
+      part.1.start <= part.1.end <= slot_count(volumes) and every volume in volumes {
+        if volume.series == part.0 {
+          part.1.start <= volume.slots.start and volume.slots.end <= part.1.end
+        } else {
+          volume.slots.end <= part.1.start or part.1.end <= volume.slots.start
+        }
+      }
+    }
 }
