@@ -199,6 +199,10 @@ pub fn Journal.locate(self, range: Citation) -> Stretch {
   @issues_in(@slots_between(range.from.first, range.to.last))
 }
 
+pub spec fn Journal.takes_in(self, range: Citation, issue: Int) -> Bool {
+  @locate(range) returns issues and issues.has(issue)
+}
+
 // These are the label's slots: all of its volume's, or the one that has its issue number.
 spec fn Volume.has_label(self, label: Label, slots: Stretch) -> Bool {
   @series == label.series

@@ -53,7 +53,7 @@ fn expand_runs(runs: [Run], issue_count: Size) -> Shelf {
   held
 }
 
-spec fn is_expansion(held: Shelf, runs: [Run]) -> Bool {
+pub spec fn is_expansion(held: Shelf, runs: [Run]) -> Bool {
   every issue in 0..held.size {
     (held[issue] is not none) == covers(runs, issue)
       and every note: Text { has_note(held[issue], note) == gives_note(runs, issue, note) }

@@ -2,27 +2,96 @@
 import ./citation { Citation }
 import ./journal { Journal }
 import ./mistake { Mistake }
-import ./outline { Outline, Run, Stretch }
+import ./outline { Outline, Run, Stretch, covers, gives_note, has_note }
 import ./shelf { Shelf }
 import ./numbering { Series }
 import ./style { Style }
 
+// One of the statement's ranges takes the issue in, and none that's lacking does.
+pub spec fn names(text: Str, journal: Journal, issue: Int) -> Bool {
+  citation.parse(text) returns ranges
+    and (any range in ranges { not range.is_lacking and journal.takes_in(range, issue) })
+    and not (any range in ranges { range.is_lacking and journal.takes_in(range, issue) })
+}
+
+// The statement names the issue, and has this note on one of the ranges that take it in.
+pub spec fn annotates(text: Str, journal: Journal, issue: Int, note: Text) -> Bool {
+  names(text, journal, issue)
+    and citation.parse(text) returns ranges
+    and any range in ranges { journal.takes_in(range, issue) and range.notes.has(note) }
+}
+
+// The shelf has just the statement's issues, with just its notes.
+pub spec fn describes(text: Str, journal: Journal, held: Shelf) -> Bool {
+  held.size == journal.issue_count() and every issue in 0..held.size {
+    (held[issue] is not none) == names(text, journal, issue) and every note: Text {
+      has_note(held[issue], note) == annotates(text, journal, issue, note)
+    }
+  }
+}
+
 pub fn expand(text: Str, journal: Journal) -> Shelf {
+  claim if succeeds { describes(text, journal, result) }
+
   resolve(text, journal).expand(journal.issue_count())
 }
 
 // Returns runs of just the issues that a statement names. A list of changes has many short
 // statements, and this spares them a shelf each.
 pub fn named_runs(text: Str, journal: Journal) -> List<Run> {
+  claim if succeeds { are_runs_of(result, text, journal) }
+
   listed = resolve(text, journal)
   if listed.lacking.is_empty() { return listed.runs }
   held = listed.expand(journal.issue_count())
-  outline.compress(held, Stretch { start: 0, end: held.size })
+  runs = outline.compress(held, Stretch { start: 0, end: held.size })
+  prove outline.is_expansion(held, runs)
+  prove describes(text, journal, held)
+  runs
+}
+
+pub spec fn are_runs_of(runs: [Run], text: Str, journal: Journal) -> Bool {
+  every issue in 0..journal.issue_count() {
+    covers(runs, issue) == names(text, journal, issue) and every note: Text {
+      gives_note(runs, issue, note) == annotates(text, journal, issue, note)
+    }
+  }
 }
 
 fn resolve(text: Str, journal: Journal) -> Outline {
+  claim if succeeds {
+    every issue: Int { result.holds(issue) == names(text, journal, issue) }
+  }
+
+  claim if succeeds {
+    every issue: Int {
+      every note: Text {
+        (result.holds(issue) and gives_note(result.runs, issue, note))
+          == annotates(text, journal, issue, note)
+      }
+    }
+  }
+
+  ranges = citation.parse(text)
   var listed = Outline {}
-  for range in citation.parse(text) {
+  for at, range in ranges {
+    invariant every issue: Int {
+      covers(listed.runs, issue)
+        == any done in ranges[..at] { not done.is_lacking and journal.takes_in(done, issue) }
+    }
+
+    invariant every issue: Int {
+      (any gap in listed.lacking { gap.has(issue) })
+        == any done in ranges[..at] { done.is_lacking and journal.takes_in(done, issue) }
+    }
+
+    invariant every issue: Int {
+      every note: Text {
+        gives_note(listed.runs, issue, note)
+          == any done in ranges[..at] { journal.takes_in(done, issue) and done.notes.has(note) }
+      }
+    }
+
     issues = journal.locate(range)
     if range.is_lacking {
       add_gap(edit listed, range, issues)
@@ -82,6 +151,7 @@ fn is_covered<T>(issues: Stretch, items: [T], issues_of: fn(T) -> Stretch) -> Bo
 
 pub fn compress(held: Shelf, journal: Journal, style: Style) -> Text {
   claim expands_to(result, journal, held)
+  claim describes(result, journal, held)
 
   clauses = journal.series().filter_map(((series, issues)) => {
     clause(series, outline.compress(held, issues), journal, style)
