@@ -1,7 +1,7 @@
 // Lists of arrivals and withdrawals, and what they do to one library's run of one journal.
 import ./journal { Journal }
 import ./mistake { Mistake, Mistakes }
-import ./outline { Outline, Run }
+import ./outline { Outline, Run, has_note }
 import ./shelf { Shelf }
 import ./source { Source }
 import ./statement
@@ -25,10 +25,54 @@ data Located { change: Change, runs: List<Run> }
 
 pub data Outcome { held: Shelf, warnings: List<Text> }
 
+pub spec fn lists(changes: [Change], direction: Direction, journal: Journal, issue: Int) -> Bool {
+  any change in changes {
+    change.direction == direction and statement.names(change.issues, journal, issue)
+  }
+}
+
+pub spec fn arrives_with(changes: [Change], journal: Journal, issue: Int, note: Text) -> Bool {
+  any change in changes {
+    change.direction == :arrival and statement.annotates(change.issues, journal, issue, note)
+  }
+}
+
+// `after` has the old issues, plus those that any arrival names, minus those of any withdrawal.
+// An old issue has just the notes that it had, and a new one has those of all its arrivals.
+pub spec fn is_revised(after: Shelf, before: Shelf, changes: [Change], journal: Journal) -> Bool {
+  after.size == before.size and every issue in 0..before.size {
+    is_kept = not lists(changes, :withdrawal, journal, issue)
+    if is_kept and before[issue] is not none {
+      after[issue] == before[issue]
+    } else if is_kept and lists(changes, :arrival, journal, issue) {
+      after[issue] is not none and every note: Text {
+        has_note(after[issue], note) == arrives_with(changes, journal, issue, note)
+      }
+    } else {
+      after[issue] is none
+    }
+  }
+}
+
 pub fn apply(before: Shelf, changes: [Change], journal: Journal) -> Outcome {
+  require before.size == journal.issue_count()
+  claim if succeeds { is_revised(result.held, before, changes, journal) }
+
+  // A change with a mistake in it is never skipped, and nothing else is refused.
+  claim succeeds == every change in changes { locate(change, journal) succeeds }
+
   located = locate_all(changes, journal)
   arrivals = gather(located, :arrival, before.size)
   withdrawals = gather(located, :withdrawal, before.size)
+
+  // The two shelves are what the lists say, so the rest follows from shelf.revise's claims.
+  prove every issue in 0..before.size {
+    (arrivals[issue] is not none) == lists(changes, :arrival, journal, issue)
+      and (withdrawals[issue] is not none) == lists(changes, :withdrawal, journal, issue)
+      and every note: Text {
+        has_note(arrivals[issue], note) == arrives_with(changes, journal, issue, note)
+      }
+  }
 
   var warnings = List<Text>()
   for each in located {
@@ -55,8 +99,21 @@ pub fn apply(before: Shelf, changes: [Change], journal: Journal) -> Outcome {
 }
 
 fn locate_all(changes: [Change], journal: Journal) -> List<Located> {
+  claim succeeds == every change in changes { locate(change, journal) succeeds }
+  claim if succeeds { result.map(each => each.change) == changes }
+  claim if succeeds {
+    every each in result {
+      statement.are_runs_of(each.runs, each.change.issues, journal)
+    }
+  }
+
   var located = List<Located>(), mistakes = List<Mistake>()
-  for change in changes {
+  for at, change in changes {
+    invariant if mistakes.is_empty() { located.map(each => each.change) == changes[..at] }
+    invariant every each in located {
+      statement.are_runs_of(each.runs, each.change.issues, journal)
+    }
+
     located.push(locate(change, journal)) catch e { mistakes.push(e.at(change.place)) }
   }
 
@@ -76,6 +133,21 @@ fn locate(change: Change, journal: Journal) -> Located {
 }
 
 fn gather(located: [Located], direction: Direction, issue_count: Size) -> Shelf {
+  claim result.size == issue_count
+  claim every issue in 0..issue_count {
+    (result[issue] is not none) == any each in located {
+      each.change.direction == direction and outline.covers(each.runs, issue)
+    }
+  }
+
+  claim every issue in 0..issue_count {
+    every note: Text {
+      has_note(result[issue], note) == any each in located {
+        each.change.direction == direction and outline.gives_note(each.runs, issue, note)
+      }
+    }
+  }
+
   runs = located.filter(each => each.change.direction == direction).flat_map(each => each.runs)
   Outline { runs }.expand(issue_count)
 }
