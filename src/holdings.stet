@@ -12,10 +12,22 @@ pub type Holdings {
   pub readonly library: Text,
   pub readonly style: Style,
   pub readonly entries: Map<Text, Entry>,  // By journal, in the file's order.
-  text: Text,
+  pub readonly text: Text,
 }
+  // Each entry's bytes are just its statement, and they're in order.
+  claim every _, entry in @entries {
+    entry.bytes.length() == entry.statement.size
+      and appears_at(@text, entry.statement, entry.bytes.start)
+  }
+  claim every later, entry in @entries.entry_list() {
+    every earlier in 0..later {
+      @entries.entry_list()[earlier].value.bytes.end <= entry.value.bytes.start
+    }
+  }
 
 pub fn parse(file: Source) -> Holdings {
+  claim if succeeds { result.text == file.text }
+
   lines = file.lines()
   if lines.size < 2 {
     fail Mistake("expected a 'library' line and a 'style' line").at(file.name)
@@ -24,7 +36,20 @@ pub fn parse(file: Source) -> Holdings {
   library = parse_library(lines[0].text) catch e { fail e.at(lines[0].place) }
   house_style = parse_style(lines[1].text) catch e { fail e.at(lines[1].place) }
   var entries = Map<Text, Entry>()
-  for line in lines[2..] {
+  for at in 2..lines.size {
+    invariant every _, entry in entries {
+      entry.bytes.length() == entry.statement.size
+        and appears_at(file.text, entry.statement, entry.bytes.start)
+        and entry.bytes.end <= lines[at - 1].offset + lines[at - 1].text.size
+    }
+
+    invariant every later, entry in entries.entry_list() {
+      every earlier in 0..later {
+        entries.entry_list()[earlier].value.bytes.end <= entry.value.bytes.start
+      }
+    }
+
+    line = lines[at]
     add_entry(edit entries, line) catch e { fail e.at(line.place) }
   }
 
@@ -43,6 +68,15 @@ fn parse_style(text: Str) -> Style {
 }
 
 fn add_entry(edit entries: Map<Text, Entry>, line: Line) {
+  proved require line.text == line.text.trim_end()
+  claim if succeeds {
+    entries.entry_list().last() is some(added)
+      and entries.entry_list() == (old entries).entry_list() + [added]
+      and line.text.ends_with(added.value.statement)
+      and added.value.bytes.end == line.offset + line.text.size
+      and added.value.bytes.length() == added.value.statement.size
+  }
+
   (key, rest) = line.text.cut(':')
   ([journal], some(statement)) =
     (key.words().list(), rest?.trim()) else fail Mistake("expected 'JOURNAL: statement'")
@@ -50,6 +84,7 @@ fn add_entry(edit entries: Map<Text, Entry>, line: Line) {
     fail Mistake("{journal} already has a statement, at {earlier.place}")
   }
 
+  prove line.text.ends_with(statement)
   end = line.offset + line.text.size
   entries[journal] = Entry {
     place: line.place,
@@ -60,8 +95,23 @@ fn add_entry(edit entries: Map<Text, Entry>, line: Line) {
 
 // Returns the file's text with these journals' statements replaced, or added at the end.
 pub fn Holdings.with_statements(self, statements: Map<Text, Text>) -> Text {
+  // All that's before, between and after the statements stays, and so does any that isn't replaced.
+  claim result == @with_new_lines(
+    @up_to(@entries.size, statements) + @text.bytes[@end_of(@entries.size)..],
+    statements.entry_list(),
+  )
+  claim if statements.is_empty() { result == @text }
+
   var text = "", copied = 0
+  spec var done = 0
   for journal, entry in @entries {
+    invariant 0 <= done <= @entries.size
+      and identical(_rest.entry_list(), @entries.entry_list()[done..])
+    invariant 0 <= copied <= @end_of(done)
+    invariant text.bytes + @text.bytes[copied..@end_of(done)] == @up_to(done, statements)
+    invariant if statements.is_empty() { copied == 0 and text == "" }
+
+    spec done += 1
     statement = statements.get(journal) else continue
     text += @text[copied..entry.bytes.start]
     text += statement
@@ -71,11 +121,50 @@ pub fn Holdings.with_statements(self, statements: Map<Text, Text>) -> Text {
   text += @text[copied..]
 
   newline = if @text.contains("\r\n") { "\r\n" } else { "\n" }
+  spec kept = text.bytes
+  spec var seen = 0
   for journal, statement in statements {
+    invariant 0 <= seen <= statements.size
+      and identical(_rest.entry_list(), statements.entry_list()[seen..])
+    invariant text == @with_new_lines(kept, statements.entry_list()[..seen])
+    invariant text == kept or text.ends_with("\n")
+
+    spec seen += 1
     if @entries.has(journal) { continue }
     if not text.ends_with("\n") { text += newline }
     text += "{journal}: {statement}{newline}"
   }
 
   text
+}
+
+// Where the first `count` statements end.
+spec fn Holdings.end_of(self, count: Int) -> Int {
+  claim 0 <= result <= @text.size
+
+  if @entries.entry_list().get(count - 1) is some(last) { last.value.bytes.end } else { 0 }
+}
+
+// The file as far as the end of its first `count` statements, with these in place of their own.
+spec fn Holdings.up_to(self, count: Int, statements: Map<Text, Text>) -> [u8] {
+  decreases count
+
+  last = @entries.entry_list().get(count - 1) else return []
+  @up_to(count - 1, statements)
+    + @text.bytes[@end_of(count - 1)..last.value.bytes.start]
+    + (statements.get(last.key) else last.value.statement).bytes
+}
+
+// Each journal that the file didn't have gets a line of its own, which ends as the file's do.
+spec fn Holdings.with_new_lines(self, text: [u8], statements: [MapEntry<Text, Text>]) -> [u8] {
+  newline = if @text.contains("\r\n") { "\r\n".bytes } else { "\n".bytes }
+  lines = statements.flat_map(each => {
+    if @entries.has(each.key) {
+      []
+    } else {
+      each.key.bytes + ": ".bytes + each.value.bytes + newline
+    }
+  })
+
+  if lines.size == 0 or text.ends_with("\n") { text + lines } else { text + newline + lines }
 }

@@ -8,13 +8,31 @@ pub data Line { place: Text, offset: Size, text: Str }
 const byte_order_mark = "\u{feff}"
 
 pub fn Source.lines(self) -> List<Line> {
-  body = @text.trim_prefix(byte_order_mark)
-  var lines = List<Line>(), end = @text.size - body.size
-  for index, whole in body.split_inclusive('\n') {
-    end += whole.size
+  // Each line is where it's said to be, and they're in order.
+  claim every line in result { appears_at(@text, line.text, line.offset) }
+  claim every line in result { line.text == line.text.trim_end() }
+  claim every later in 0..result.size {
+    every earlier in 0..later {
+      result[earlier].offset + result[earlier].text.size <= result[later].offset
+    }
+  }
+
+  var lines = List<Line>(), number = 0
+  var start = @text.size - @text.trim_prefix(byte_order_mark).size
+  while start < @text.size {
+    invariant every line in lines { line.offset + line.text.size <= start }
+
+    number += 1
+    (whole, _) = @text[start..].cut('\n')
     text = whole.trim()
-    if text.is_empty() or text.starts_with("#") { continue }
-    lines.push(Line { place: "{@name}:{index + 1}", offset: end - whole.trim_start().size, text })
+    indent = whole.size - whole.trim_start().size
+    prove appears_at(@text, whole, start)
+    prove appears_at(whole, text, indent)
+    if not (text.is_empty() or text.starts_with("#")) {
+      lines.push(Line { place: "{@name}:{number}", offset: start + indent, text })
+    }
+
+    start += whole.size + 1
   }
 
   lines
