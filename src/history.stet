@@ -6,7 +6,7 @@ import ./numbering { Label, Series, Span }
 import ./source { Source }
 import ./tokens { parse_number }
 
-pub type Histories { journals: Map<Text, Journal> }
+pub type Histories { pub readonly journals: Map<Text, Journal> }
 
 pub fn Histories.journal(self, key: Str) -> read Journal {
   @journals.get(key) else fail Mistake("there's no history for the journal {key}")

@@ -95,11 +95,7 @@ fn add_entry(edit entries: Map<Text, Entry>, line: Line) {
 
 // Returns the file's text with these journals' statements replaced, or added at the end.
 pub fn Holdings.with_statements(self, statements: Map<Text, Text>) -> Text {
-  // All that's before, between and after the statements stays, and so does any that isn't replaced.
-  claim result == @with_new_lines(
-    @up_to(@entries.size, statements) + @text.bytes[@end_of(@entries.size)..],
-    statements.entry_list(),
-  )
+  claim result == @text_with(statements)
   claim if statements.is_empty() { result == @text }
 
   var text = "", copied = 0
@@ -136,6 +132,12 @@ pub fn Holdings.with_statements(self, statements: Map<Text, Text>) -> Text {
   }
 
   text
+}
+
+// All that's before, between and after the statements stays, and so does any that isn't replaced.
+pub spec fn Holdings.text_with(self, statements: Map<Text, Text>) -> [u8] {
+  replaced = @up_to(@entries.size, statements) + @text.bytes[@end_of(@entries.size)..]
+  @with_new_lines(replaced, statements.entry_list())
 }
 
 // Where the first `count` statements end.

@@ -200,7 +200,11 @@ pub fn Journal.locate(self, range: Citation) -> Stretch {
 }
 
 pub spec fn Journal.takes_in(self, range: Citation, issue: Int) -> Bool {
-  @locate(range) returns issues and issues.has(issue)
+  @located(range) is some(issues) and issues.has(issue)
+}
+
+fn Journal.located(self, range: Citation) -> Stretch? {
+  @locate(range) catch _ { none }
 }
 
 // These are the label's slots: all of its volume's, or the one that has its issue number.

@@ -82,6 +82,8 @@ fn apply(files: [cli.File], options: Apply) {
 
 // Revises the file again while other runs wait, in case it has changed since it was first read.
 fn save(file: cli.File, own: [Change], histories: Histories) -> Revision {
+  proved require every change in own { change.library == own[0].library }
+
   var saved: Revision? = none
   io.update(file.path(), contents => {
     text = contents?.utf8() else fail io.error(file.path(), :changed)

@@ -231,6 +231,15 @@ test "a mistake anywhere leaves every file alone" with scenarios {
   })
 }
 
+test "a mistake in a statement that's affected leaves every file alone" with scenarios {
+  with_tool(() => {
+    write_file("quay", "{quay_head}J: v.1-13\nK: v.1\n")
+    expect run_apply("MAR J: v.7:no.3\nQUAY J: v.1\nQUAY K: v.2")
+      == CommandResult { exit_code: 1, stderr: "quay:3: the history has no v.13\n" }
+    expect read_file("mar") == marlow and read_file("quay") == "{quay_head}J: v.1-13\nK: v.1\n"
+  })
+}
+
 test "whatever fails, a file is the old one or the new one" with scenarios {
   with_tool(() => {
     write_file("in", "MAR J: v.7:no.3\nMAR K: v.1")

@@ -5,4 +5,4 @@ pub fn Mistake.new(message: Str) -> Mistake { Mistake { message } }
 pub fn Mistake.at(self, place: Str) -> Mistake { Mistake("{place}: {@message}") }
 
 // All the mistakes that were found, so that they can be mended in one go.
-pub data Mistakes { all: List<Mistake> }
+pub data Mistakes { all: List<Mistake> } where not all.is_empty()

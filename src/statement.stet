@@ -7,17 +7,25 @@ import ./shelf { Shelf }
 import ./numbering { Series }
 import ./style { Style }
 
+// Claims read a statement through this, since a proof takes it as none if the parser doesn't
+// return.
+fn ranges_of(text: Str) -> List<Citation>? {
+  citation.parse(text) catch _ { none }
+}
+
 // One of the statement's ranges takes the issue in, and none that's lacking does.
 pub spec fn names(text: Str, journal: Journal, issue: Int) -> Bool {
-  citation.parse(text) returns ranges
+  opaque
+  ranges_of(text) is some(ranges)
     and (any range in ranges { not range.is_lacking and journal.takes_in(range, issue) })
     and not (any range in ranges { range.is_lacking and journal.takes_in(range, issue) })
 }
 
 // The statement names the issue, and has this note on one of the ranges that take it in.
 pub spec fn annotates(text: Str, journal: Journal, issue: Int, note: Text) -> Bool {
+  opaque
   names(text, journal, issue)
-    and citation.parse(text) returns ranges
+    and ranges_of(text) is some(ranges)
     and any range in ranges { journal.takes_in(range, issue) and range.notes.has(note) }
 }
 
