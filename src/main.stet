@@ -41,6 +41,7 @@ Expand is cli.Cli { history as "--history FILE" }
 data SaveFailed { reason: Text }
 
 claim never uses files except [files.read, save]
+claim never uses save except [apply]
 
 fn read_source(file: cli.File) -> Source {
   Source { name: file.text(), text: io.read_text(file.path()) }
@@ -59,6 +60,24 @@ fn apply(files: [cli.File], options: Apply) {
   claim if options.dry_run { save never called }
   claim before save(_, _, _) { revision.revise_all returned _ }
 
+  // A file is saved with all the changes for the library that it named when it was first read.
+  claim before save(file, own, _) {
+    any revision.assign(all, parsed) returned _ {
+      any at in 0..min(files.size, parsed.size) {
+        identical(file, files[at]) and own == revision.changes_for(parsed[at], all)
+      }
+    }
+  }
+
+  // A run that succeeds has saved every change.
+  claim if succeeds and not options.dry_run {
+    any revision.assign(all, _) returned _ {
+      every change in all {
+        any save(_, own, _) returned _ { own.has(change) }
+      }
+    }
+  }
+
   histories = history.parse(read_sources(options.history))
   libraries = read_sources(files).map(file => holdings.parse(file))
   listed = changes.parse(read_sources(options.arrivals), :arrival)
@@ -70,6 +89,10 @@ fn apply(files: [cli.File], options: Apply) {
   // Nothing is printed between saves, since a closed pipe would end the program there.
   var saved = List<Revision>()
   for at, file in files {
+    invariant every done in 0..at {
+      assigned[done].is_empty() or any save(_, own, _) returned _ { own == assigned[done] }
+    }
+
     if assigned[at].is_empty() { continue }
     saved.push(save(file, assigned[at], histories)) catch e {
       report(saved)
@@ -82,13 +105,24 @@ fn apply(files: [cli.File], options: Apply) {
 
 // Revises the file again while other runs wait, in case it has changed since it was first read.
 fn save(file: cli.File, own: [Change], histories: Histories) -> Revision {
-  proved require every change in own { change.library == own[0].library }
+  claim never uses files except [io.update]
+  claim io.update.calls.size <= 1
+  claim before io.update(path, _, _, _) { path == file.path() }
+  claim if succeeds { io.update returned _ }
 
   var saved: Revision? = none
   io.update(file.path(), contents => {
+    // What's saved is the revision of what the file holds now, which is still this library's.
+    claim if succeeds {
+      contents?.utf8() is some(found)
+        and holdings.parse(Source { name: file.text(), text: found }) returns parsed
+        and (every change in own { change.library == parsed.library })
+        and revision.is_revised_file(result, parsed, own, histories)
+    }
+
     text = contents?.utf8() else fail io.error(file.path(), :changed)
     current = holdings.parse(Source { name: file.text(), text })
-    if current.library != own[0].library { fail io.error(file.path(), :changed) }
+    if own.any(change => change.library != current.library) { fail io.error(file.path(), :changed) }
     revised = revision.revise(current, own, histories)
     saved = revised
     copy revised.text.bytes

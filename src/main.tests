@@ -275,6 +275,43 @@ test "two commands at once act as if one ran after the other" (
   })
 }
 
+// Has someone save `edited` over Marlow's file before each of a run's file operations in turn, and
+// returns each run's exit code and what it left there.
+fn outcomes_of_editing(edited: Str) -> List<(Int, Text)> {
+  var outcomes = List<(Int, Text)>()
+  write_file("in", "MAR J: v.7:no.3")
+  loop {
+    write_file("mar", marlow)
+    (ran, editing) = sim.pause_at_file_operation(
+      outcomes.size + 1,
+      1m,
+      () => run_command("apply --history h --arrivals in mar"),
+      _ => write_file("mar", edited),
+    )
+
+    if editing is none { return outcomes }
+    outcomes.push((ran.exit_code, contents("mar")))
+  }
+}
+
+test "a file that's edited during a run is revised as it then is, or left alone" with scenarios {
+  revised = "{marlow_head}J: volumes 1 to 12\n"
+  extended = "{marlow}K: v.1\n"
+  spoiled = each(marlow.replace("MAR", "QUAY"), marlow.replace("12", "13"))
+  with_tool(() => {
+    // The edit comes before the first read, before the save last looks, between then and the
+    // rename, or after it. An editor takes no lock, so io.update loses it in the third case.
+    stages: List<(Int, Text)> = [(1, spoiled), (3, spoiled), (0, revised), (0, spoiled)]
+    outcomes = outcomes_of_editing(spoiled)
+    expect outcomes.chunks_by(outcome => outcome).map(alike => alike[0]) == stages
+
+    // Wherever a bad edit is refused, a good one is kept.
+    kept: List<Text> = ["{revised}K: v.1\n", "{revised}K: v.1\n", revised, extended]
+    expect outcomes_of_editing(extended)
+      == outcomes.map(outcome => (0, kept[stages.find(outcome) else panic("it's a stage")]))
+  })
+}
+
 // Passes `scene` the names of the libraries' files, which are their codes.
 fn with_catalog(drawn: Catalog, scene: fn(Str)) {
   with_tool(() => {
