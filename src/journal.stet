@@ -439,7 +439,7 @@ pub fn Journal.series(self) -> List<(Series, Stretch)> {
   parts.map(((series, slots)) => (series, @issues_in(slots)))
 }
 
-spec fn Journal.is_in_series(self, at: Int, series: Series) -> Bool {
+pub spec fn Journal.is_in_series(self, at: Int, series: Series) -> Bool {
   @issues.get(at) is some(issue)
     and any volume in @volumes { volume.series == series and fills_any(issue, volume.slots) }
 }

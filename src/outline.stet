@@ -97,6 +97,42 @@ spec fn has_lost(now: Shelf, before: Shelf, gaps: [Stretch]) -> Bool {
   }
 }
 
+// Returns the outline that's written for one part of the shelf.
+pub fn summarize(held: Shelf, part: Stretch, lists_lacking: Bool) -> Outline {
+  require part.start <= part.end <= held.size
+
+  // Neighboring issues that have the same notes are in one run.
+  claim every issue in part.start + 1..part.end {
+    if held[issue] is not none and held[issue] == held[issue - 1] { joins(result.runs, issue) }
+  }
+
+  // A gap is never empty, and has no issue that's held.
+  claim every gap in result.lacking {
+    part.start <= gap.start < gap.end <= part.end
+      and every issue in gap.start..gap.end { held[issue] is none }
+  }
+
+  claim every gap: Stretch {
+    result.lacking.has(gap) == (lists_lacking and is_short_gap(gap, compress(held, part)))
+  }
+
+  runs = compress(held, part)
+  prove every later in 0..runs.size {
+    every earlier in 0..later { is_apart(runs[earlier], runs[later]) }
+  }
+
+  prove every issue in part.start + 1..part.end {
+    if held[issue] is not none and held[issue] == held[issue - 1] { joins(runs, issue) }
+  }
+
+  if lists_lacking { bridge_gaps(runs) } else { Outline { runs } }
+}
+
+// One run has both this issue and the one before it.
+pub spec fn joins(runs: [Run], issue: Int) -> Bool {
+  any run in runs { run.issues.start < issue < run.issues.end }
+}
+
 // Returns the fewest runs that name what's held in one part of the shelf.
 pub fn compress(held: Shelf, part: Stretch) -> List<Run> {
   require part.start <= part.end <= held.size
@@ -146,6 +182,11 @@ pub fn bridge_gaps(runs: [Run]) -> Outline {
   claim every issue: Int { result.holds(issue) == covers(runs, issue) }
   claim keeps_notes(result, runs)
 
+  // No run is split.
+  claim every issue: Int {
+    if joins(runs, issue) { joins(result.runs, issue) }
+  }
+
   // A gap is listed exactly when its own two neighbors call for it.
   claim every gap: Stretch { result.lacking.has(gap) == is_short_gap(gap, runs) }
 
@@ -153,6 +194,10 @@ pub fn bridge_gaps(runs: [Run]) -> Outline {
   for at, run in runs {
     invariant every issue: Int { outline.holds(issue) == covers(runs[..at], issue) }
     invariant keeps_notes(outline, runs[..at])
+    invariant every issue: Int {
+      if joins(runs[..at], issue) { joins(outline.runs, issue) }
+    }
+
     invariant every gap: Stretch { outline.lacking.has(gap) == is_short_gap(gap, runs[..at]) }
     invariant every range in outline.runs { at > 0 and range.issues.end <= runs[at - 1].issues.end }
     invariant if outline.runs.last() is some(last) {

@@ -4,7 +4,6 @@ import ./journal { Journal }
 import ./mistake { Mistake }
 import ./outline { Outline, Run, Stretch, covers, gives_note, has_note }
 import ./shelf { Shelf }
-import ./numbering { Series }
 import ./style { Style }
 
 // Claims read a statement through this, since a proof takes it as none if the parser doesn't
@@ -161,8 +160,16 @@ pub fn compress(held: Shelf, journal: Journal, style: Style) -> Text {
   claim expands_to(result, journal, held)
   claim describes(result, journal, held)
 
+  // Unlike the claims above, this doesn't rest on the read-back, which can't see a needless split.
+  claim before Style.clause(used, series, ranges, gaps) {
+    used == style and any part in journal.series() {
+      part.0 == series and is_compact(ranges, gaps, held, part.1, journal)
+    }
+  }
+
   clauses = journal.series().filter_map(((series, issues)) => {
-    clause(series, outline.compress(held, issues), journal, style)
+    (ranges, gaps) = citations(held, issues, journal, style.lists_lacking)
+    if ranges.is_empty() { none } else { style.clause(series, ranges, gaps) }
   })
 
   text: Text = if clauses.is_empty() { "none" } else { clauses.join("; ") }
@@ -172,20 +179,65 @@ pub fn compress(held: Shelf, journal: Journal, style: Style) -> Text {
   text
 }
 
-fn clause(series: Series, runs: [Run], journal: Journal, style: Style) -> Text? {
-  if runs.is_empty() { return none }
-  listed = if style.lists_lacking { outline.bridge_gaps(runs) } else { Outline { runs } }
-  held = listed.runs.map(run => {
-    (from, to) = journal.ends(run.issues)
-    Citation { from, to, notes: run.notes.keys() }
-  })
+// Neighboring issues with the same notes are in one range, whatever numbers were left unpublished
+// between them. Each gap has a published issue in it, and none that's held.
+spec fn is_compact(
+  ranges: [Citation],
+  gaps: [Citation],
+  held: Shelf,
+  part: Stretch,
+  journal: Journal,
+) -> Bool {
+  part.end <= held.size
+    and (every issue in part.start + 1..part.end {
+      if held[issue] is not none and held[issue] == held[issue - 1] {
+        any range in ranges {
+          journal.takes_in(range, issue - 1) and journal.takes_in(range, issue)
+        }
+      }
+    })
+    and every gap in gaps {
+      (any issue in part.start..part.end { journal.takes_in(gap, issue) })
+        and every issue in 0..held.size {
+          if journal.takes_in(gap, issue) { held[issue] is none }
+        }
+    }
+}
 
-  lacking = listed.lacking.map(gap => {
-    (from, to) = journal.ends(gap)
-    Citation { from, to, is_lacking: true }
-  })
+// Returns the ranges for one part of the shelf, and the gaps to list as lacking.
+fn citations(
+  held: Shelf,
+  part: Stretch,
+  journal: Journal,
+  lists_lacking: Bool,
+) -> (List<Citation>, List<Citation>) {
+  claim is_compact(result.0, result.1, held, part, journal)
 
-  style.clause(series, held, lacking)
+  listed = outline.summarize(held, part, lists_lacking)
+  ranges = listed.runs.map(run => cite(run.issues, journal, notes: run.notes.keys()))
+  gaps = listed.lacking.map(gap => cite(gap, journal, is_lacking: true))
+  prove every at, run in listed.runs {
+    every issue: Int { journal.takes_in(ranges[at], issue) == run.issues.has(issue) }
+  }
+
+  prove every at, gap in listed.lacking {
+    every issue: Int { journal.takes_in(gaps[at], issue) == gap.has(issue) }
+  }
+
+  prove every at, gap in listed.lacking { journal.takes_in(gaps[at], gap.start) }
+  (ranges, gaps)
+}
+
+fn cite(
+  issues: Stretch,
+  journal: Journal,
+  take notes: List<Text> = [],
+  is_lacking: Bool = false,
+) -> Citation {
+  claim every issue: Int { journal.takes_in(result, issue) == issues.has(issue) }
+
+  (from, to) = journal.ends(issues)
+  Citation { from, to, notes, is_lacking }
 }
 
 pub fn expands_to(text: Str, journal: Journal, held: Shelf) -> Bool {
