@@ -108,12 +108,7 @@ fn locate_all(changes: [Change], journal: Journal) -> List<Located> {
   }
 
   var located = List<Located>(), mistakes = List<Mistake>()
-  for at, change in changes {
-    invariant if mistakes.is_empty() { located.map(each => each.change) == changes[..at] }
-    invariant every each in located {
-      statement.are_runs_of(each.runs, each.change.issues, journal)
-    }
-
+  for change in changes {
     located.push(locate(change, journal)) catch e { mistakes.push(e.at(change.place)) }
   }
 

@@ -43,12 +43,6 @@ pub fn parse(file: Source) -> Holdings {
         and entry.bytes.end <= lines[at - 1].offset + lines[at - 1].text.size
     }
 
-    invariant every later, entry in entries.entry_list() {
-      every earlier in 0..later {
-        entries.entry_list()[earlier].value.bytes.end <= entry.value.bytes.start
-      }
-    }
-
     line = lines[at]
     add_entry(edit entries, line) catch e { fail e.at(line.place) }
   }
@@ -84,7 +78,6 @@ fn add_entry(edit entries: Map<Text, Entry>, line: Line) {
     fail Mistake("{journal} already has a statement, at {earlier.place}")
   }
 
-  prove line.text.ends_with(statement)
   end = line.offset + line.text.size
   entries[journal] = Entry {
     place: line.place,

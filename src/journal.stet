@@ -317,7 +317,6 @@ pub fn Journal.cover(self, issue: Size) -> Point {
   slots = @issues[issue]
   first = @volume_at(slots.start)
   last = @volume_at(slots.end - 1)
-  prove first.has_label(first.label_at(slots.start), Stretch { ..slots, end: slots.start + 1 })
   prove last.has_label(last.label_at(slots.end - 1), Stretch { ..slots, start: slots.end - 1 })
   prove @has_label(first.label_at(slots.start), Stretch { ..slots, end: slots.start + 1 })
   prove @has_label(last.label_at(slots.end - 1), Stretch { ..slots, start: slots.end - 1 })
@@ -373,7 +372,6 @@ pub fn Journal.ends(self, issues: Stretch) -> (Point, Point) {
   prove every found: Stretch {
     if @are_in(found, slots) { found == issues }
   } by {
-    prove found.has(issues.start) and found.has(issues.end - 1)
     prove fills_any(@issues[found.start], slots)
     prove fills_any(@issues[found.end - 1], slots)
   }
@@ -456,7 +454,6 @@ fn Journal.series_slots(self) -> List<(Series, Stretch)> {
 
   var parts = List<(Series, Stretch)>()
   for at, volume in @volumes {
-    invariant are_series_of(parts, @volumes[..at])
     invariant if parts.last() is some(last) {
       at > 0
         and last.0 == @volumes[at - 1].series

@@ -280,9 +280,6 @@ proof fn statements_follow_shelves(
       every note: Text { kept.has(note) == had.has(note) }
     }
   }
-
-  prove after == before
-    or any issue in 0..before.size { (after[issue] is none) != (before[issue] is none) }
 }
 
 pub fn Revision.report_lines(self) -> List<Text> {

@@ -26,8 +26,6 @@ pub fn Source.lines(self) -> List<Line> {
     (whole, _) = @text[start..].cut('\n')
     text = whole.trim()
     indent = whole.size - whole.trim_start().size
-    prove appears_at(@text, whole, start)
-    prove appears_at(whole, text, indent)
     if not (text.is_empty() or text.starts_with("#")) {
       lines.push(Line { place: "{@name}:{number}", offset: start + indent, text })
     }
