@@ -54,6 +54,17 @@ pub type Journal {
   // No issue is in two series.
   claim every issue in @issues { is_in_one_series(issue, @volumes) }
 
+  // No later line of a history brings back an unpublished number, or undoes a combined issue.
+  claim every method {
+    (every slot in 0..slot_count(old @volumes) {
+      (old self).is_published(slot) or not @is_published(slot)
+    }) and every issue in old @issues { issue.length() == 1 or @issues.has(issue) }
+  }
+
+spec fn Journal.is_published(self, slot: Int) -> Bool {
+  any issue in @issues { issue.has(slot) }
+}
+
 spec fn is_in_one_series(slots: Stretch, volumes: [Volume]) -> Bool {
   every one in volumes {
     every other in volumes {
@@ -163,6 +174,10 @@ fn Journal.remove_single_issues(edit self, slots: Stretch) -> Size {
     every issue: Stretch { @issues.has(issue) == (old self).has_outside(issue, slots) }
   }
 
+  claim if succeeds {
+    every slot in slots.start..slots.end { (old self).is_published(slot) }
+  }
+
   claim if succeeds and slots.start < slots.end {
     every at, issue in @issues {
       if at < result { issue.end <= slots.start } else { slots.end <= issue.start }
@@ -170,10 +185,16 @@ fn Journal.remove_single_issues(edit self, slots: Stretch) -> Size {
   }
 
   found = @issues_in(slots)
-  if @issues[found.start..found.end].count(issue => issue.length() == 1) != slots.length() {
+  singles = List.filled_by(slots.length(), at => Stretch {
+    start: slots.start + at,
+    end: slots.start + at + 1,
+  })
+
+  if @issues[found.start..found.end] != singles {
     fail Mistake("some of these numbers are already combined or unpublished")
   }
 
+  prove every slot in slots.start..slots.end { @issues[found.start + slot - slots.start].has(slot) }
   @issues.remove_range(found.start, found.end)
   found.start
 }
@@ -392,7 +413,7 @@ spec fn Journal.may_cite(self, label: Label) -> Bool {
 }
 
 fn Journal.whole_volume_at(self, slot: Size, held: Stretch) -> Point? {
-  proved require any issue in @issues { issue.has(slot) }
+  proved require @is_published(slot)
   claim if result is some(point) { @may_cite(point.first) and @may_cite(point.last) }
   claim if result is some(point) { @check_point(point) succeeds }
 

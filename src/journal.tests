@@ -50,3 +50,10 @@ test "a number can't be in two combined issues" {
   var journal = sample()
   expect journal.combine(label(1, 3), label(1, 4)) fails Mistake { .. }
 }
+
+test "an unpublished number can't be combined, nor half of a combined issue unpublished" {
+  var journal = sample()
+  expect journal.combine(label(1, 4), label(2, each(1, 2))) fails Mistake { .. }
+  expect journal.unpublish(label(1, each(1, 2)), label(1, 2)) fails Mistake { .. }
+  expect journal.unpublish(label(2, 1), label(2, each(1, 2))) fails Mistake { .. }
+}
