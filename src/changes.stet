@@ -57,6 +57,9 @@ pub spec fn is_revised(after: Shelf, before: Shelf, changes: [Change], journal: 
 pub fn apply(before: Shelf, changes: [Change], journal: Journal) -> Outcome {
   require before.size == journal.issue_count()
   claim if succeeds { is_revised(result.held, before, changes, journal) }
+  claim if succeeds {
+    every change in changes { statement.is_readable(change.issues, journal) }
+  }
 
   // A change with a mistake in it is never skipped, and nothing else is refused.
   claim succeeds == every change in changes { locate(change, journal) succeeds }

@@ -224,7 +224,7 @@ pub spec fn Journal.takes_in(self, range: Citation, issue: Int) -> Bool {
   @located(range) is some(issues) and issues.has(issue)
 }
 
-fn Journal.located(self, range: Citation) -> Stretch? {
+pub fn Journal.located(self, range: Citation) -> Stretch? {
   @locate(range) catch _ { none }
 }
 

@@ -5,7 +5,7 @@ import ./holdings { Holdings }
 import ./journal { Journal }
 import ./mistake { Mistake, Mistakes }
 import ./shelf { Shelf }
-import ./statement { annotates, describes, names }
+import ./statement { annotates, describes, is_readable, names }
 
 // A statement that has changed. `before` is none if the library had none for this journal.
 pub data Rewrite { journal: Text, before: Text?, after: Text }
@@ -121,7 +121,7 @@ spec fn statement_in(file: Holdings, key: Text) -> Text {
   file.entries.get(key)?.statement else "none"
 }
 
-// It's right about every issue, and keeps its wording unless its issues change.
+// A journal with no history, or a statement or a change that can't be read, has no revision.
 spec fn is_revised_statement(
   after: Text,
   file: Holdings,
@@ -131,9 +131,14 @@ spec fn is_revised_statement(
 ) -> Bool {
   opaque
   before = statement_in(file, key)
-  histories.journals.get(key) is some(journal) and follows_changes(after, before, group, journal)
+  histories.journals.get(key) is some(journal)
+    and is_readable(before, journal)
+    and is_readable(after, journal)
+    and (every change in group { is_readable(change.issues, journal) })
+    and follows_changes(after, before, group, journal)
 }
 
+// The statement is right about every issue, and keeps its wording unless its issues change.
 spec fn follows_changes(after: Text, before: Text, group: [Change], journal: Journal) -> Bool {
   (every issue in 0..journal.issue_count() { is_right_about(issue, after, before, group, journal) })
     and (after == before or any issue in 0..journal.issue_count() {

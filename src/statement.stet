@@ -12,6 +12,12 @@ fn ranges_of(text: Str) -> List<Citation>? {
   citation.parse(text) catch _ { none }
 }
 
+// A statement that can't be read names no issues, and mustn't be taken for one that says "none".
+pub spec fn is_readable(text: Str, journal: Journal) -> Bool {
+  opaque
+  ranges_of(text) is some(ranges) and every range in ranges { journal.located(range) is not none }
+}
+
 // One of the statement's ranges takes the issue in, and none that's lacking does.
 pub spec fn names(text: Str, journal: Journal, issue: Int) -> Bool {
   opaque
@@ -30,11 +36,13 @@ pub spec fn annotates(text: Str, journal: Journal, issue: Int, note: Text) -> Bo
 
 // The shelf has just the statement's issues, with just its notes.
 pub spec fn describes(text: Str, journal: Journal, held: Shelf) -> Bool {
-  held.size == journal.issue_count() and every issue in 0..held.size {
-    (held[issue] is not none) == names(text, journal, issue) and every note: Text {
-      has_note(held[issue], note) == annotates(text, journal, issue, note)
+  is_readable(text, journal)
+    and held.size == journal.issue_count()
+    and every issue in 0..held.size {
+      (held[issue] is not none) == names(text, journal, issue) and every note: Text {
+        has_note(held[issue], note) == annotates(text, journal, issue, note)
+      }
     }
-  }
 }
 
 pub fn expand(text: Str, journal: Journal) -> Shelf {
@@ -58,7 +66,7 @@ pub fn named_runs(text: Str, journal: Journal) -> List<Run> {
 }
 
 pub spec fn are_runs_of(runs: [Run], text: Str, journal: Journal) -> Bool {
-  every issue in 0..journal.issue_count() {
+  is_readable(text, journal) and every issue in 0..journal.issue_count() {
     covers(runs, issue) == names(text, journal, issue) and every note: Text {
       gives_note(runs, issue, note) == annotates(text, journal, issue, note)
     }
@@ -66,6 +74,7 @@ pub spec fn are_runs_of(runs: [Run], text: Str, journal: Journal) -> Bool {
 }
 
 fn resolve(text: Str, journal: Journal) -> Outline {
+  claim if succeeds { is_readable(text, journal) }
   claim if succeeds {
     every issue: Int { result.holds(issue) == names(text, journal, issue) }
   }
@@ -82,6 +91,7 @@ fn resolve(text: Str, journal: Journal) -> Outline {
   ranges = citation.parse(text)
   var listed = Outline {}
   for at, range in ranges {
+    invariant every done in ranges[..at] { journal.located(done) is not none }
     invariant every issue: Int {
       covers(listed.runs, issue)
         == any done in ranges[..at] { not done.is_lacking and journal.takes_in(done, issue) }
