@@ -1,4 +1,6 @@
 // Works out each library's revised file, without saving anything.
+part terms/revision
+
 import ./changes { Change }
 import ./history { Histories }
 import ./holdings { Holdings }
@@ -11,10 +13,6 @@ import ./statement { annotates, describes, is_readable, names }
 pub data Rewrite { journal: Text, before: Text?, after: Text }
 
 pub data Revision { library: Text, text: Text, rewrites: List<Rewrite>, warnings: List<Text> }
-
-pub spec fn changes_for(file: Holdings, all: [Change]) -> List<Change> {
-  all.filter(change => change.library == file.library)
-}
 
 // Returns the changes for each file, in the files' order.
 pub fn assign(all: [Change], files: [Holdings]) -> List<List<Change>> {
@@ -85,88 +83,6 @@ pub fn revise_all(
 
   if not mistakes.is_empty() { fail Mistakes { all: mistakes } }
   revisions
-}
-
-// `text` is the file with each statement revised by its own journal's changes, and with no other
-// statement touched.
-pub spec fn is_revised_file(
-  text: [u8],
-  file: Holdings,
-  own: [Change],
-  histories: Histories,
-) -> Bool {
-  opaque
-  any statements: Map<Text, Text> {
-    text == file.text_with(statements) and are_replacements(statements, file, own, histories)
-  }
-}
-
-spec fn are_replacements(
-  statements: Map<Text, Text>,
-  file: Holdings,
-  own: [Change],
-  histories: Histories,
-) -> Bool {
-  (every key, text in statements {
-    text != statement_in(file, key) and any change in own { change.journal == key }
-  })
-    and every change in own {
-      key = change.journal
-      after = statements.get(key) else statement_in(file, key)
-      is_revised_statement(after, file, key, own.filter(other => other.journal == key), histories)
-    }
-}
-
-spec fn statement_in(file: Holdings, key: Text) -> Text {
-  file.entries.get(key)?.statement else "none"
-}
-
-// A journal with no history, or a statement or a change that can't be read, has no revision.
-spec fn is_revised_statement(
-  after: Text,
-  file: Holdings,
-  key: Text,
-  group: [Change],
-  histories: Histories,
-) -> Bool {
-  opaque
-  before = statement_in(file, key)
-  histories.journals.get(key) is some(journal)
-    and is_readable(before, journal)
-    and is_readable(after, journal)
-    and (every change in group { is_readable(change.issues, journal) })
-    and follows_changes(after, before, group, journal)
-}
-
-// The statement is right about every issue, and keeps its wording unless its issues change.
-spec fn follows_changes(after: Text, before: Text, group: [Change], journal: Journal) -> Bool {
-  (every issue in 0..journal.issue_count() { is_right_about(issue, after, before, group, journal) })
-    and (after == before or any issue in 0..journal.issue_count() {
-      names(after, journal, issue) != names(before, journal, issue)
-    })
-}
-
-// The issue is held afterward if it was held or has arrived, and isn't withdrawn. It then has just
-// the notes that it had, or if it's new, those that it arrived with.
-spec fn is_right_about(
-  issue: Int,
-  after: Text,
-  before: Text,
-  group: [Change],
-  journal: Journal,
-) -> Bool {
-  was_held = names(before, journal, issue)
-  is_held = (was_held or changes.lists(group, :arrival, journal, issue))
-    and not changes.lists(group, :withdrawal, journal, issue)
-  names(after, journal, issue) == is_held and every note: Text {
-    is_due = if was_held {
-      annotates(before, journal, issue, note)
-    } else {
-      changes.arrives_with(group, journal, issue, note)
-    }
-
-    annotates(after, journal, issue, note) == (is_held and is_due)
-  }
 }
 
 pub fn revise(file: Holdings, own: [Change], histories: Histories) -> Revision {
@@ -264,27 +180,6 @@ fn revise_statement(
   after = statement.compress(outcome.held, journal, file.style)
   proof statements_follow_shelves(after, written, outcome.held, before, group, journal)
   Rewrite { journal: key, before: entry?.statement, after }
-}
-
-proof fn statements_follow_shelves(
-  now: Text,
-  was: Text,
-  after: Shelf,
-  before: Shelf,
-  group: [Change],
-  journal: Journal,
-) {
-  require describes(was, journal, before), changes.is_revised(after, before, group, journal)
-  claim if after == before { follows_changes(was, was, group, journal) }
-  claim if after != before and describes(now, journal, after) {
-    follows_changes(now, was, group, journal)
-  }
-
-  prove every issue in 0..before.size {
-    if before[issue] is some(had) and after[issue] is some(kept) {
-      every note: Text { kept.has(note) == had.has(note) }
-    }
-  }
 }
 
 pub fn Revision.report_lines(self) -> List<Text> {
