@@ -22,7 +22,8 @@ None.
 - The formats are plain text, without MARC.
 - An issue that's both received and withdrawn in one run ends up not held, with a warning. To
   replace a damaged copy, withdraw it in one run and receive it in the next.
-- An arrival has only the notes that its list gives it, and none from the range that it fills.
+- An arrival has only the notes that its list gives it, and none from the range that it fills. An
+  issue that several lines bring has the notes of them all.
 - An open range such as `v.1-` is refused.
 - Receiving an issue that's already held gives a warning, and the arrival's notes aren't added.
   Withdrawing one that isn't held gives a warning too.
@@ -31,6 +32,8 @@ None.
   span or end on unpublished issues, and "lacking" one is dropped when the statement is revised.
 - A slash that the history doesn't have, as in `no.3/4` for two separate issues, is a mistake.
 - What's lacking has to be within the ranges before it.
+- A note that's only on lacking issues is a mistake. So is a range with no note that comes after a
+  "lacking" and overlaps an earlier range.
 - Parentheses hold only years. Anything else in them, such as a month, is refused and not dropped.
 - A change for a library whose file wasn't given is a mistake, and so are two files for one library.
 - A statement whose issues don't change keeps its wording. One that no change names isn't even
@@ -39,3 +42,5 @@ None.
   keeps its line, as `none`.
 - A revised statement has one part for each series, with semicolons between them.
 - Each file is saved whole or not at all, but a crash can come between two files.
+- A file that's edited during a run is revised as it is when its turn comes to be saved. If it then
+  has a mistake or is another library's, it's left alone, and the run exits with 3.

@@ -103,27 +103,57 @@ Each line has a library, a journal, and issues written as in a statement. Arriva
   volume, so no statement comes to claim its later issues.
 
 ## What's proved, and what isn't
-**Proved,** of issues and ranges once they've been read:
-- Ranges expand to exactly the issues that they list and don't lack, each with the notes of the
-  ranges that it's in.
+The proofs begin once a text has been read into lines and ranges, and take that reading as right.
+
+**Proved,** of a journal's numbering:
+- A number that's recorded as unpublished is in no issue, and numbers that are recorded as combined
+  are in one issue together. No later line undoes either, and no number is in two issues.
+- A range names exactly the published issues that have a number from one end to the other, and each
+  of them once.
+- The ends that are chosen for a range name exactly its issues. Neither is an unpublished number or
+  volume, or the whole of a volume that's marked `so far`.
+- A journal is divided into exactly its series, and every issue is in one.
+
+**Proved,** of statements and changes:
+- A statement expands to exactly the issues that it lists and doesn't lack, each with the notes of
+  the ranges that it's in.
+- Each change goes to its own library's statement for its own journal. None is dropped, and a
+  statement or a change that can't be read is never taken for an empty one.
 - The revised issues are the old ones plus arrivals minus withdrawals. An issue that stays keeps
-  exactly its notes, a new one has those that it arrived with, and repeating the changes does
-  nothing more.
-- Compressing a series gives ranges of exactly its held issues, with their notes, and no two of them
-  could be joined.
-- Within a series, a gap is listed as `lacking` exactly when its two neighbors have the same notes
-  and together hold at least as many issues as it has. Listing gaps changes neither which issues are
-  held nor their notes.
+  exactly its notes, a new one has those of all its arrivals, and making the same changes to the
+  revised issues does nothing more.
+- In the ranges that are passed on to be worded, neighboring issues of a series with the same notes
+  share a range, whatever was unpublished between them. Each gap has a published issue in it, and
+  none that's held.
+- When gaps are listed as `lacking`, one within a series is listed exactly when its two neighbors
+  have the same notes and together hold at least as many issues as it has. Listing gaps changes
+  neither which issues are held nor their notes.
 
-It's also proved that a dry run saves nothing, and that nothing is saved until the step that works
-out every file's revision has succeeded.
+**Proved,** of files:
+- A statement is replaced only if its issues change. Every other byte of the file stays, and a new
+  journal's line goes at the end.
+- What's saved is the revision of what the file held when it was read for saving. A run that
+  succeeds has saved the file of every library that has a change, unless it's a dry run.
+- A dry run saves nothing, and nothing is saved until the step that works out every file's revision
+  has succeeded.
 
-**Checked on every run:** each revised statement is read back before it's printed or saved, and the
-program stops unless it gives the same issues and notes.
+**Checked on every run:** the wording isn't proved, so each revised statement is read back before
+it's printed or saved, and the program stops unless it gives the same issues and notes. The proof
+that a saved statement names the old issues plus arrivals minus withdrawals, with their notes, rests
+on that check. src/terms/revision.stet has the whole rule.
 
-**Only tested:** reading statements, lists and histories; matching cover numbers to issues, and so
-that combined ones count once and unpublished ones are never gaps; dividing a journal into its
-series; the wording of each style; giving each change to the right statement; leaving the rest of a
-file alone; and surviving crashes and simultaneous runs. Whole revisions are compared with a
-separate model on generated journals. Revising 10,000 journals of 50 years each takes about a second
-and 260 MB.
+**Only tested:**
+- Reading: the grammar of statements; dividing files and lists into libraries, journals, arrivals
+  and withdrawals; and turning a history's lines into volumes, years and exceptions.
+- Writing: that a statement is in its own library's style, with its gaps listed if that asks for it;
+  its words and years; that a whole volume is written as one; and that the saved file divides into
+  the same lines when it's next read.
+- That valid input is accepted, that doubtful input is refused, and that the program doesn't panic.
+- Warnings, the printed report, exit codes and the rows of `expand`.
+- Surviving crashes, simultaneous runs and an edit to a file during a run. An editor doesn't wait
+  its turn as another run does, so what it saves just as the new file is being written is lost.
+
+Whole runs are compared with a separate model, in src/model, on generated catalogs. Those have
+several libraries and journals, every style, overlapping changes, issues with several notes, shared
+issues, double and skipped volumes, continuous numbering and `so far`. Revising 10,000 journals of
+50 years each takes about a second and 260 MB.
