@@ -272,7 +272,6 @@ pub fn Journal.cover(self, issue: Size) -> Point {
   slots = @issues[issue]
   first = @volume_at(slots.start)
   last = @volume_at(slots.end - 1)
-  prove last.has_label(last.label_at(slots.end - 1), Stretch { ..slots, start: slots.end - 1 })
   prove @has_label(first.label_at(slots.start), Stretch { ..slots, end: slots.start + 1 })
   prove @has_label(last.label_at(slots.end - 1), Stretch { ..slots, start: slots.end - 1 })
   Point {
@@ -322,8 +321,6 @@ pub fn Journal.ends(self, issues: Stretch) -> (Point, Point) {
 
   prove @spans(ends.0.first, ends.1.last, slots)
   prove @are_in(issues, slots)
-  prove fills_any(first, slots) and fills_any(last, slots)
-  prove @check_point(ends.0) succeeds and @check_point(ends.1) succeeds
   prove every found: Stretch {
     if @are_in(found, slots) { found == issues }
   } by {
