@@ -122,6 +122,8 @@ The proofs begin once a text has been read into lines and ranges, and take that 
 - The revised issues are the old ones plus arrivals minus withdrawals. An issue that stays keeps
   exactly its notes, a new one has those of all its arrivals, and making the same changes to the
   revised issues does nothing more.
+- Compressing a series gives ranges of exactly its held issues, with their notes, and no two of them
+  could be joined.
 - In the ranges that are passed on to be worded, neighboring issues of a series with the same notes
   share a range, whatever was unpublished between them. Each gap has a published issue in it, and
   none that's held.
