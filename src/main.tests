@@ -240,6 +240,18 @@ test "a mistake in a statement that's affected leaves every file alone" with sce
   })
 }
 
+test "an exception whose year is another series' doesn't erase a gap" with scenarios {
+  volumes = "v.1-4 (1990-1993) quarterly\nn.s. v.1-4 (2000-2003) quarterly"
+  exception = each("v.2:no.3 (2001) unpublished", "v.2:no.3/4 (2001) combined")
+  with_tool(() => {
+    write_file("h", "journal J\n{volumes}\n{exception}\n")
+    write_file("quay", "{quay_head}J: v.1-3, lacking v.2:no.3\n")
+    expect run_apply("QUAY J: v.4")
+      == CommandResult { exit_code: 1, stderr: "h:4: v.2:no.3 is from 1991, not 2001\n" }
+    expect read_file("quay") == "{quay_head}J: v.1-3, lacking v.2:no.3\n"
+  })
+}
+
 test "whatever fails, a file is the old one or the new one" with scenarios {
   with_tool(() => {
     write_file("in", "MAR J: v.7:no.3\nMAR K: v.1")
