@@ -1,3 +1,5 @@
+import ./model/periodical
+
 fn cover_text(journal: Journal, issue: Size) -> Text {
   cover = journal.cover(issue)
   years = cover.years else panic("a published issue has years")
@@ -65,4 +67,21 @@ test "a history that's incomplete or contradicts itself is refused" {
   expect published("v.1 (1990) annual\nn.s. v.1 (1991) annual\nv.1:no.1/n.s. v.1:no.1 combined")
     == "h:4: a combined issue can't be in two series"
   expect published("journal J") == "h:2: the journal J already has a history"
+}
+
+test "an exception in a drawn history is refused if any of its years is wrong" (_run: u64) {
+  drawn = periodical.draw("J").history
+  _ = list_issues(drawn)
+  for line in drawn.lines() {
+    if not line.contains(":no.") { continue }
+    for word in line.split_in(ascii_set("(/-)")) {
+      year = word.to_int() else continue
+
+      // An issue's years are at most six, in three volumes, so these are outside them.
+      for wrong in [year - 6, year + 6] {
+        misdated = drawn.replace("\n{line}\n", "\n{line.replace(word, "{wrong}")}\n")
+        expect list_issues(misdated) fails Mistake { .. }
+      }
+    }
+  }
 }

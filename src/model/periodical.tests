@@ -122,14 +122,20 @@ fn draw_exceptions(edit history: Text, edit plan: List<Planned>) {
       and plan.get(last + 1)?.fate != :joined
     if not is_free { continue }
     history += "{series.compact}{plan[first].name()}"
+    years = draw_years(plan[first].volume.years, plan[last].volume.years)
     if first == last {
-      history += " unpublished\n"
+      history += "{years} unpublished\n"
       plan[first].fate = :unpublished
     } else {
-      history += "/{plan[last].name()} combined\n"
+      history += "/{plan[last].name()}{years} combined\n"
       for at in first + 1..=last { plan[at].fate = :joined }
     }
   }
+}
+
+fn draw_years(first: Pair, last: Pair) -> Text {
+  if one_in(2) { return "" }
+  if first == last { " ({first})" } else { " ({first}-{last})" }
 }
 
 fn Planned.name(self) -> Text { "v.{@volume.number}:no.{@number}" }
