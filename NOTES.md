@@ -34,6 +34,7 @@ None.
 - What's lacking has to be within the ranges before it.
 - A note that's only on lacking issues is a mistake. So is a range with no note that comes after a
   "lacking" and overlaps an earlier range.
+- Years on a history's `combined` or `unpublished` line have to agree with its volumes' years.
 - Parentheses hold only years. Anything else in them, such as a month, is refused and not dropped.
 - A change for a library whose file wasn't given is a mistake, and so are two files for one library.
 - A statement whose issues don't change keeps its wording. One that no change names isn't even

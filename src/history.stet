@@ -41,16 +41,28 @@ fn read_event(edit journal: Journal, text: Str) {
   if text.strip_suffix(" combined") is some(issues) {
     for range in plain_ranges(issues) {
       // "v.7:no.7/8-v.9:no.7/8" would otherwise turn two years into one issue.
-      if range.from != range.to { fail Mistake("write a combined issue as v.7:no.3/4") }
+      if range.from.first != range.to.first or range.from.last != range.to.last {
+        fail Mistake("write a combined issue as v.7:no.3/4")
+      }
+
       journal.combine(range.from.first, range.to.last)
+      check_years(journal, range)
     }
   } else if text.strip_suffix(" unpublished") is some(issues) {
-    for range in plain_ranges(issues) { unpublish(edit journal, range) }
+    for range in plain_ranges(issues) {
+      unpublish(edit journal, range)
+      check_years(journal, range)
+    }
   } else if text.find_last(')') is some(end) and plain_ranges(text[..end + 1]) is [range] {
     add_volumes(edit journal, range, parse_pattern(text[end + 1..]))
   } else {
     fail Mistake("expected a line such as 'v.1-6 (1990-1995) quarterly'")
   }
+}
+
+fn check_years(journal: Journal, range: Citation) {
+  journal.check_years(range.from)
+  journal.check_years(range.to)
 }
 
 fn plain_ranges(text: Str) -> List<Citation> {

@@ -196,14 +196,18 @@ pub fn Journal.locate(self, range: Citation) -> Stretch {
   @issues_in(@slots_between(range.from.first, range.to.last))
 }
 
-// A year or a slash that disagrees with the history suggests that some other issue was meant.
-fn Journal.check_point(self, point: Point) {
+// A year that disagrees with the history suggests that some other issue was meant.
+pub fn Journal.check_years(self, point: Point) {
   first = @volume_named(point.first)
   last = @volume_named(point.last)
   if point.years is some(given) and years_between(first, last) is some(known) {
     if not known.includes(given) { fail Mistake("{point.first} is from {known}, not {given}") }
   }
+}
 
+// So does a slash that the history doesn't have.
+fn Journal.check_point(self, point: Point) {
+  @check_years(point)
   if point.first == point.last { return }
   slots = @slots_between(point.first, point.last)
   is_combined = @issues.get(@issues_in(slots).start) is some(issue)
