@@ -252,6 +252,15 @@ test "an exception whose year is another series' doesn't erase a gap" with scena
   })
 }
 
+test "a comment that ends in CR alone doesn't hide the lines after it" with scenarios {
+  with_tool(() => {
+    expect run_apply("# March\rMAR J: v.7:no.3\rQUAY K: v.4\r") == CommandResult {
+      exit_code: 1,
+      stderr: "in:1: a line ends with CR alone (save the file with LF or CR LF)\n",
+    }
+  })
+}
+
 test "whatever fails, a file is the old one or the new one" with scenarios {
   with_tool(() => {
     write_file("in", "MAR J: v.7:no.3\nMAR K: v.1")
