@@ -43,3 +43,26 @@ test "a line needs a library and a journal" {
     message: "in:1: expected 'LIBRARY JOURNAL: issues'",
   }
 }
+
+table Ending | text: Str {
+  lf         | "\n"
+  cr_lf      | "\r\n"
+  cr         | "\r"
+}
+
+test "every line that an editor shows is read, or else the list is refused" (
+  shown: List<(Bool, Ending)>,
+) {
+  var text = "", expected = List<Text>()
+  for at, (is_comment, ending) in shown {
+    text += "{if is_comment { "# " } else { "" }}L J:v.{at}{ending.text}"
+    if not is_comment { expected.push("in:{at + 1} v.{at}") }
+  }
+
+  list = Source { name: "in", text }
+  if shown.find_where(line => line.1 == :cr) is some(at) and at + 1 < shown.size {
+    expect parse([list], :arrival) fails Mistake { .. }
+  } else {
+    expect parse([list], :arrival).map(change => "{change.place} {change.issues}") == expected
+  }
+}
