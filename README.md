@@ -35,7 +35,8 @@ issue, `held` or `lacking`, and any notes, with tabs between them.
 | 3 | A file couldn't be saved. Earlier ones were, and the same command can be run again to finish. |
 
 ## The files
-All are UTF-8 text. Blank lines and lines that begin with `#` are skipped.
+All are UTF-8 text, with lines that end in LF or CR LF. Blank lines and lines that begin with `#`
+are skipped.
 
 ### A library's holdings
 

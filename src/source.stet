@@ -1,4 +1,5 @@
 // The lines of an input file. Every kind of file skips blank lines and those that begin with #.
+import ./mistake { Mistake }
 
 pub data Source { name: Text, text: Text }
 
@@ -9,11 +10,19 @@ const byte_order_mark = "\u{feff}"
 
 pub fn Source.lines(self) -> List<Line> {
   // Each line is where it's said to be, and they're in order.
-  claim every line in result { appears_at(@text, line.text, line.offset) }
-  claim every line in result { line.text == line.text.trim_end() }
-  claim every later in 0..result.size {
-    every earlier in 0..later {
-      result[earlier].offset + result[earlier].text.size <= result[later].offset
+  claim if succeeds {
+    every line in result { appears_at(@text, line.text, line.offset) }
+  }
+
+  claim if succeeds {
+    every line in result { line.text == line.text.trim_end() }
+  }
+
+  claim if succeeds {
+    every later in 0..result.size {
+      every earlier in 0..later {
+        result[earlier].offset + result[earlier].text.size <= result[later].offset
+      }
     }
   }
 
@@ -26,8 +35,15 @@ pub fn Source.lines(self) -> List<Line> {
     (whole, _) = @text[start..].cut('\n')
     text = whole.trim()
     indent = whole.size - whole.trim_start().size
+    place = "{@name}:{number}"
+
+    // An editor shows two lines here, and the second would be lost in a comment or a statement.
+    if text.has('\r') {
+      fail Mistake("a line ends with CR alone (save the file with LF or CR LF)").at(place)
+    }
+
     if not (text.is_empty() or text.starts_with("#")) {
-      lines.push(Line { place: "{@name}:{number}", offset: start + indent, text })
+      lines.push(Line { place, offset: start + indent, text })
     }
 
     start += whole.size + 1
