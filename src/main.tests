@@ -261,6 +261,18 @@ test "a comment that ends in CR alone doesn't hide the lines after it" with scen
   })
 }
 
+test "a no-break space after a journal's key doesn't start a second statement" with scenarios {
+  with_tool(() => {
+    write_file("quay", "{quay_head}K\u{a0}: v.1-3\n")
+    expect run_apply("QUAY K: v.4") == CommandResult {
+      exit_code: 1,
+      stderr: "quay:3: this journal has no history, but looks like K (retype its key)\n",
+    }
+
+    expect read_file("quay") == "{quay_head}K\u{a0}: v.1-3\n"
+  })
+}
+
 test "whatever fails, a file is the old one or the new one" with scenarios {
   with_tool(() => {
     write_file("in", "MAR J: v.7:no.3\nMAR K: v.1")
