@@ -213,3 +213,31 @@ test "a revision that leaves many gaps matches the model" (
 
   check_revision(plans, lists_lacking)
 }
+
+// Revises a file with a line for `written`, by an arrival for Études. Returns the file's
+// statements.
+fn received_beside(written: Str, also_known: Str = "") -> Text {
+  head = "library L\nstyle compact\n"
+  revise(
+    holdings.parse(Source { name: "file", text: "{head}{written}: v.1\n" }),
+    changes.parse([Source { name: "list", text: "L Études: v.2" }], :arrival),
+    history.parse([
+      Source { name: "history", text: "journal Études\nv.1-2 (1990-1991) annual\n{also_known}" },
+    ]),
+  ).text.trim_prefix(head)
+}
+
+test "a journal is never new to a library that has a key that reads the same" {
+  unseen = ["", "\u{a0}", "\u{202f}", "\u{3000}", "\u{feff}", "\u{200b}", "\u{200e}", "\u{ad}"]
+  written = "{each(unseen)}{each("Études", "E\u{301}tudes", "ÉTUDES", "études")}{each(unseen)}"
+  if written == "Études" {
+    expect received_beside(written) == "Études: v.1-2\n"
+  } else {
+    expect received_beside(written) fails Mistakes { .. }
+  }
+}
+
+test "a key that reads differently, or has its own history, is another journal's" {
+  expect received_beside("Études2") == "Études2: v.1\nÉtudes: v.2\n"
+  expect received_beside("ÉTUDES", also_known: "journal ÉTUDES") == "ÉTUDES: v.1\nÉtudes: v.2\n"
+}
