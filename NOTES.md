@@ -41,6 +41,8 @@ None.
   read, and needs no history.
 - A journal that's new to a library is added at the end of its file. One that's wholly withdrawn
   keeps its line, as `none`.
+- A journal can't be added to a file that has a key with no history which differs from the
+  journal's only in case, in how an accent is typed or in characters that can't be seen.
 - A revised statement has one part for each series, with semicolons between them.
 - Each file is saved whole or not at all, but a crash can come between two files.
 - A file that's edited during a run is revised as it is when its turn comes to be saved. If it then

@@ -1,6 +1,7 @@
 // Works out each library's revised file, without saving anything.
 part terms/revision
 
+import unicode
 import ./changes { Change }
 import ./history { Histories }
 import ./holdings { Holdings }
@@ -89,7 +90,8 @@ pub fn revise(file: Holdings, own: [Change], histories: Histories) -> Revision {
   proved require every change in own { change.library == file.library }
   claim if succeeds { is_revised_file(result.text, file, own, histories) }
 
-  var rewrites = List<Rewrite>(), warnings = List<Text>(), mistakes = List<Mistake>()
+  var rewrites = List<Rewrite>(), warnings = List<Text>()
+  var mistakes = mistyped_keys(file, own, histories)
   groups = own.group_by(change => change.journal)
   prove every key, group in groups { group == own.filter(change => change.journal == key) }
   prove every key, group in groups { group[0].journal == key and own.has(group[0]) }
@@ -140,6 +142,34 @@ pub fn revise(file: Holdings, own: [Change], histories: Histories) -> Revision {
   prove are_replacements(statements, file, own, histories)
   text = file.with_statements(statements)
   Revision { library: file.library, text, rewrites, warnings }
+}
+
+// A journal that seems new to the library may have a statement whose key only looks like its own.
+// Adding another would leave those issues out.
+fn mistyped_keys(file: Holdings, own: [Change], histories: Histories) -> List<Mistake> {
+  added = Map.of(own.filter(change => not file.entries.has(change.journal)), change => {
+    (as_read(change.journal), change.journal)
+  })
+
+  var mistakes = List<Mistake>()
+  for key, entry in file.entries {
+    if not histories.journals.has(key) and added.get(as_read(key)) is some(meant) {
+      mistake = Mistake("this journal has no history, but looks like {meant} (retype its key)")
+      mistakes.push(mistake.at(entry.place))
+    }
+  }
+
+  mistakes
+}
+
+// Leaves out case, and whatever a reader can't see.
+fn as_read(key: Str) -> Text {
+  var visible = ""
+  for c in key.chars {
+    if not unicode.is_default_ignorable(c) { visible.push_char(c) }
+  }
+
+  unicode.name_key(visible)
 }
 
 // Applies one journal's changes. Returns none if they leave the same issues, so that the statement
