@@ -214,6 +214,16 @@ test "a statement that lists long gaps is broken at them once its issues change"
   )
 }
 
+test "several volumes in each split year are dated by it" with scenarios {
+  check_rewrite(
+    "compact, years",
+    before: "v.1-12",
+    after: "v.1-3 (1990/1991),v.10-12 (1992/1993)",
+    withdrawn: "v.4-9",
+    published: "v.1-12 (1990/91-1992/93) 3 issues",
+  )
+}
+
 test "a mistake anywhere leaves every file alone" with scenarios {
   with_tool(() => {
     good = "MAR J: v.7:no.3\n"
