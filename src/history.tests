@@ -85,3 +85,25 @@ test "an exception in a drawn history is refused if any of its years is wrong" (
     }
   }
 }
+
+fn year_text(year: Int, is_split: Bool) -> Text {
+  if is_split { "{year}/{year + 1}" } else { "{year}" }
+}
+
+test "a line of volumes that's accepted agrees with its own years" {
+  (count, last) = (each(1..=12), each(1990..=1996))
+  range = "v.1-{count} ({year_text(1990, each(false, true))}-{year_text(last, each(false, true))})"
+  histories = parse([Source { name: "h", text: "journal J\n{range} 1 issue" }]) catch _ { return }
+  expect histories.journal("J").locate(citation.parse(range)[0]).length() == count
+}
+
+test "the same number of volumes in every year is accepted, whether or not years are split" {
+  (each_year, years, is_split) = (each(1..=4), each(1..=6), each(false, true))
+  dates = "{year_text(1990, is_split)}-{year_text(1989 + years, is_split)}"
+  expect published("v.1-{each_year * years} ({dates}) 1 issue")
+    == List
+      .filled_by(each_year * years, at => {
+        "v.{at + 1}:no.1({year_text(1990 + at / each_year, is_split)})"
+      })
+      .join(" ")
+}
