@@ -95,7 +95,7 @@ Each line has a library, a journal, and issues written as in a statement. Arriva
 - List every volume, in order, with its years. A year may be split, as in `(1990/91-1995/96)`.
 - With one volume a year, give the frequency: `annual`, `semiannual`, `quarterly`, `bimonthly` (6),
   `monthly`, `semimonthly` (24), `biweekly` (26) or `weekly` (52). Otherwise give the issues in each
-  volume, as in `10 issues`.
+  volume, as in `10 issues`. A line's volumes have to share its years evenly.
 - `combining 7/8` applies to each volume on its line. `numbered from 25` says that the line's issue
   numbers start there, and run on from volume to volume.
 - `combined` and `unpublished` lines come after the volumes that they're about. A volume number

@@ -185,21 +185,23 @@ fn years_of_volume(range: Citation, index: Size, count: Int, is_yearly: Bool) ->
   years = Span { first: first.first, last: last.last }.count()
   if years < 1 { fail Mistake("{last} comes before {first}") }
 
-  // One volume a year, where a year may be split, as 1990/91 is.
-  if first.count() == last.count() <= 2 and last.first - first.first == count - 1 {
-    return Span { first: first.first + index, last: first.last + index }
+  // One volume a year or several, where a year may be split, as 1990/91 is.
+  steps = last.first - first.first + 1
+  fits = if is_yearly { count == steps } else { steps > 0 and count % steps == 0 }
+  if first.count() == last.count() <= 2 and fits {
+    step = index * steps / count
+    return Span { first: first.first + step, last: first.last + step }
   }
 
   if is_yearly {
     fail Mistake("this isn't one volume a year, so give each volume's issues, as in '6 issues'")
   }
 
-  if years % count != 0 and count % years != 0 {
-    fail Mistake("{count} volumes don't fit evenly in {years} years, so list them separately")
+  // Otherwise each volume has several years, and a split year at either end is all in one volume.
+  share = years / count
+  if years % count != 0 or share < max(first.count(), last.count()) {
+    fail Mistake("{count} volumes don't fit evenly in {first}-{last}, so list them separately")
   }
 
-  Span {
-    first: first.first + index * years / count,
-    last: first.first + ((index + 1) * years - 1) / count,
-  }
+  Span { first: first.first + index * share, last: first.first + (index + 1) * share - 1 }
 }

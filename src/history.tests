@@ -60,7 +60,7 @@ test "a history that's incomplete or contradicts itself is refused" {
   expect published("v.1-4 (1990-1991) monthly")
     == "h:2: this isn't one volume a year, so give each volume's issues, as in '6 issues'"
   expect published("v.1-3 (1990-1991) 6 issues")
-    == "h:2: 3 volumes don't fit evenly in 2 years, so list them separately"
+    == "h:2: 3 volumes don't fit evenly in 1990-1991, so list them separately"
   expect published("v.1-3 monthly") == "h:2: expected a line such as 'v.1-6 (1990-1995) quarterly'"
   expect published("v.1 (1990) quarterly\nv.1:no.1/2-3/4 combined")
     == "h:3: write a combined issue as v.7:no.3/4"
