@@ -57,3 +57,8 @@ test "an unpublished number can't be combined, nor half of a combined issue unpu
   expect journal.unpublish(label(1, each(1, 2)), label(1, 2)) fails Mistake { .. }
   expect journal.unpublish(label(2, 1), label(2, each(1, 2))) fails Mistake { .. }
 }
+
+test "years after a range's first end are that end's alone" {
+  expect located("v.1 (1990)-v.2") == "0..6"
+  expect located("v.1 (1990-2050)-v.2 (1991)") == "v.1 is from 1990, not 1990/2050"
+}
