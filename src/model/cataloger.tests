@@ -100,19 +100,30 @@ fn draw_words(ranges: [Range], gaps: [Range]) -> Text {
     }
 
     text += enter(edit series, range.from.series(), words)
-    if range.to.series() == series {
+    dates_each_end = one_in(4)
+    if range.to.series() == series and not dates_each_end {
       text += words.range(range.from, range.to)
     } else {
-      text += words.end(range.from) + words.to()
-      text += enter(edit series, range.to.series(), words) + words.end(range.to)
+      text += words.end(range.from)
+      if dates_each_end { text += draw_own_years(range.from) }
+      text += words.to() + enter(edit series, range.to.series(), words) + words.end(range.to)
     }
 
-    if one_in(3) { text += wording.years(range.from, range.to) }
+    if one_in(3) {
+      text += if dates_each_end {
+        draw_own_years(range.to)
+      } else {
+        wording.years(range.from, range.to)
+      }
+    }
+
     for note in range.notes { text += " [{note}]" }
   }
 
   text
 }
+
+fn draw_own_years(end: End) -> Text { wording.years(end, end).replace("/", sim.one_of(["/", "-"])) }
 
 // A series applies until another is named.
 fn enter(edit current: Series, next: Series, words: Wording) -> Text {
