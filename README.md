@@ -69,7 +69,7 @@ wording until its issues change.
 | `v.1-3, 5, v.7:no.1-2, 4` | A bare number takes the last caption: here volume 5, and issue 4. |
 | `v.7:no.7/8`, `v.10:no.12/v.11:no.1` | A combined issue. Either of its numbers also names all of it. |
 | `n.s. v.1-2, v.6/7` | A series (`n.s.`, `ser.3`) applies until another is named. A statement starts in the original one, `o.s.` |
-| `v.1-6 (1990-1995)` | Years, which have to agree with the history. |
+| `v.1-6 (1990-1995)`, `v.1 (1990)-v.6` | Years, which have to agree with the history. |
 | `v.1-6 [annex], v.2:no.1 [torn]` | A note is on each issue of the range before it. Ranges may overlap, so v.2:no.1 has both. |
 | `v.1-6, lacking v.2, v.3:no.1; v.9` | What's lacking runs to the next semicolon. |
 | `none` | No issues. |

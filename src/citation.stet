@@ -47,22 +47,30 @@ fn Parser.statement(edit self) -> List<Citation> {
 
 fn Parser.range(edit self, is_lacking: Bool) -> Citation {
   var from = @point(), to = from
-  var dates = @dates()
+  var early_dates = List<Span>(), dates = @dates()
   if @tokens.eat(:to) {
     if @tokens.peek() is :end | :comma | :semicolon | :note | :lacking | :years {
       fail Mistake("the range from {from.first} is open, so it doesn't say which issues it holds")
     }
 
     to = @point()
-    dates += @dates()
+    early_dates = replace(edit dates, @dates())
   }
 
-  from.years = dates.first()
-  to.years = dates.last()
+  // The years after a range are for both its ends, unless the first end has its own.
+  from.years = covering(early_dates) else dates.first()
+  to.years = if early_dates.is_empty() { dates.last() } else { covering(dates) }
 
   var notes = List<Text>()
   while @tokens.peek() == :note { notes.push(@tokens.demand(:note)) }
   Citation { from, to, notes, is_lacking }
+}
+
+fn covering(dates: [Span]) -> Span? {
+  Span {
+    first: try dates.map(date => date.first).min(),
+    last: try dates.map(date => date.last).max(),
+  }
 }
 
 fn Parser.point(edit self) -> Point {
