@@ -107,3 +107,7 @@ test "the same number of volumes in every year is accepted, whether or not years
       })
       .join(" ")
 }
+
+test "a double volume with two captions isn't taken for two volumes" {
+  expect published("v.6/v.7 (1995) 2 issues") == "h:2: write a double volume as v.6/7"
+}
