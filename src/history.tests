@@ -111,3 +111,10 @@ test "the same number of volumes in every year is accepted, whether or not years
 test "a double volume with two captions isn't taken for two volumes" {
   expect published("v.6/v.7 (1995) 2 issues") == "h:2: write a double volume as v.6/7"
 }
+
+test "wherever a line of volumes has a slash, it's one volume or it's refused" {
+  double = "{each("v.", "vol. ", "volume ")}6/{each("", "v.", "vol. ", "o.s. v.", "n.s. v.")}7"
+  line = "{each("", "v.5-")}{double}{each("", "-v.8", "-v.8/v.9")} (1995) 1 issue"
+  issues = list_issues("journal J\n{line}") catch _ { return }
+  expect issues.words().has("v.6/7:no.1(1995)")
+}
