@@ -148,6 +148,10 @@ fn parse_frequency(text: Str) -> Pattern {
 fn add_volumes(edit journal: Journal, range: Citation, pattern: Pattern) {
   numbers = volume_numbers(range) else fail Mistake("expected volumes in order, as in v.1-6")
   (first, last) = (range.from.first, range.to.last)
+  if range.from.last != first or range.to.first != last {
+    fail Mistake("write a double volume as v.6/7")
+  }
+
   is_one_volume = first == last
   if not is_one_volume and (first.volume.count() != 1 or last.volume.count() != 1) {
     fail Mistake("a double volume needs a line of its own")
