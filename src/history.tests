@@ -118,3 +118,8 @@ test "wherever a line of volumes has a slash, it's one volume or it's refused" {
   issues = list_issues("journal J\n{line}") catch _ { return }
   expect issues.words().has("v.6/7:no.1(1995)")
 }
+
+test "a series may begin with a skipped volume" {
+  expect published("v.1 (1990) annual\nn.s. v.1 unpublished\nn.s. v.2 (1991) annual")
+    == "v.1:no.1(1990) n.s. v.2:no.1(1991)"
+}
