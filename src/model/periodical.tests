@@ -61,14 +61,19 @@ pub fn draw(key: Str) -> Periodical {
   periodical
 }
 
-// Returns the next volume's series and number. It may start a series, or skip some numbers.
-fn draw_start(edit history: Text, previous: Volume?) -> (Series, Int) {
+// Returns the next volume's series and number, which may start a series.
+fn draw_next(previous: Volume?) -> (Series, Int) {
   last = previous else return (if one_in(6) { :new } else { :original }, 1 + Sim.below(9))
   if last.series != :third and one_in(4) { return (Series.all[Int(last.series) + 1], 1) }
-  next = last.number.last + 1
-  if not one_in(5) { return (last.series, next) }
-  history += "{last.series.compact}v.{next}-{next + 1} unpublished\n"
-  (last.series, next + 2)
+  (last.series, last.number.last + 1)
+}
+
+// Does the same, but may skip some numbers first.
+fn draw_start(edit history: Text, previous: Volume?) -> (Series, Int) {
+  (series, next) = draw_next(previous)
+  if not one_in(5) { return (series, next) }
+  history += "{series.compact}v.{next}-{next + 1} unpublished\n"
+  (series, next + 2)
 }
 
 // Adds one line of volumes.
