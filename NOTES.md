@@ -31,6 +31,8 @@ None.
 - To hold, receive or withdraw an issue that the history doesn't have is a mistake. A range may
   span or end on unpublished issues, and "lacking" one is dropped when the statement is revised.
 - A slash that the history doesn't have, as in `no.3/4` for two separate issues, is a mistake.
+- A history writes a double volume as `v.6/7`, and not as `v.6/v.7`.
+- A series may begin with skipped volumes, but can't have only those.
 - What's lacking has to be within the ranges before it.
 - A note that's only on lacking issues is a mistake. So is a range with no note that comes after a
   "lacking" and overlaps an earlier range.

@@ -21,7 +21,20 @@ pub fn parse(sources: [Source]) -> Histories {
     }
   }
 
+  for key, journal in journals {
+    check_series(journal) catch e { fail e.at("journal {key}") }
+  }
+
   Histories { journals }
+}
+
+// A series of nothing but skipped volumes is a slip, as when "ser.2 v.3 unpublished" means n.s.
+fn check_series(journal: Journal) {
+  for volumes in journal.volumes.chunks_by(volume => volume.series) {
+    if volumes.all(volume => volume.years is none) {
+      fail Mistake("{volumes[0].label()} is unpublished, but its series has no other volumes")
+    }
+  }
 }
 
 fn read_line(edit journals: Map<Text, Journal>, edit current: Text?, text: Str) {
@@ -84,16 +97,10 @@ fn volume_numbers(range: Citation) -> Span? {
 
 // Volumes that haven't been listed are numbers that the publisher skipped.
 fn unpublish(edit journal: Journal, range: Citation) {
+  series = range.from.first.series
   if volume_numbers(range) is some(number)
-      and journal.volumes.last() is some(previous)
-      and previous.series == range.from.first.series
-      and previous.number.last < number.first {
-    journal.add(Volume {
-      series: previous.series,
-      number,
-      years: none,
-      slots: journal.next_slots(0),
-    })
+      and journal.volumes.all(each => each.series != series or each.number.last < number.first) {
+    journal.add(Volume { series, number, years: none, slots: journal.next_slots(0) })
   } else {
     journal.unpublish(range.from.first, range.to.last)
   }

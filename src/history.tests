@@ -123,3 +123,8 @@ test "a series may begin with a skipped volume" {
   expect published("v.1 (1990) annual\nn.s. v.1 unpublished\nn.s. v.2 (1991) annual")
     == "v.1:no.1(1990) n.s. v.2:no.1(1991)"
 }
+
+test "an unpublished volume alone doesn't make a series" {
+  expect published("n.s. v.1-4 (1990-1993) annual\nser.2 v.3 unpublished")
+    == "journal J: ser.2 v.3 is unpublished, but its series has no other volumes"
+}
