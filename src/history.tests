@@ -128,3 +128,13 @@ test "an unpublished volume alone doesn't make a series" {
   expect published("n.s. v.1-4 (1990-1993) annual\nser.2 v.3 unpublished")
     == "journal J: ser.2 v.3 is unpublished, but its series has no other volumes"
 }
+
+fn issue_count(lines: Str) -> Int {
+  parse([Source { name: "h", text: "journal J\n{lines}" }]).journal("J").issue_count()
+}
+
+test "a count that no journal could have is refused" {
+  expect issue_count("v.1 (1990) 1990199 issues") fails Mistake {
+    message: "h:2: a journal can't have more than 1,000,000 volumes or issue numbers",
+  }
+}
