@@ -26,10 +26,15 @@ pub fn Volume.is_well_formed(self) -> Bool {
     and not (@years is some(years) and years.last < years.first)
 }
 
+// A daily would take over 2,700 years to reach this, so more is a slip that could fill the memory.
+const max_count = 1_000_000
+
 pub type Journal {
   pub readonly volumes: List<Volume> = [],
   issues: List<Stretch> = [],  // The slots of each published issue.
 }
+  claim @volumes.size <= max_count and slot_count(@volumes) <= max_count
+
   // The volumes share out all the slots, in order.
   claim every volume in @volumes { volume.is_well_formed() }
   claim every at, volume in @volumes { volume.slots.start == slot_count(@volumes[..at]) }
