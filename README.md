@@ -102,6 +102,7 @@ Each line has a library, a journal, and issues written as in a statement. Arriva
   that was skipped needs only its `unpublished` line.
 - If you list only part of the current volume, mark it `so far`. It's then never written as a whole
   volume, so no statement comes to claim its later issues.
+- A journal may have up to a million volumes, and a million issue numbers in all.
 
 ## What's proved, and what isn't
 The proofs begin once a text has been read into lines and ranges, and take that reading as right.

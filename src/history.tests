@@ -138,3 +138,9 @@ test "a count that no journal could have is refused" {
     message: "h:2: a journal can't have more than 1,000,000 volumes or issue numbers",
   }
 }
+
+test "a journal may have exactly the most numbers that are allowed" {
+  full = "v.1-2 (1990-1991) 500000 issues"
+  expect issue_count(full) == 1_000_000
+  expect issue_count("{full}\nv.3 (1992) annual") fails Mistake { .. }
+}

@@ -103,6 +103,12 @@ pub fn Journal.add(edit self, volume: Volume) {
     }
   }
 
+  if @volumes.size == max_count or volume.slots.end > max_count {
+    fail Mistake(
+      "a journal can't have more than {max_count.with_commas()} volumes or issue numbers"
+    )
+  }
+
   @volumes.push(volume)
   for slot in volume.slots.start..volume.slots.end {
     @issues.push(Stretch { start: slot, end: slot + 1 })

@@ -23,3 +23,12 @@ test "$("$PROGRAM" expand --history history holdings | grep -c 'lacking$')" = 27
 
 "$PROGRAM" apply --history history --arrivals halves holdings > report
 grep -qx 'DAILY: v.1-150' holdings
+
+# A slip in a count is refused, and doesn't fill the memory.
+for line in 'v.1 (1990) 99999999999 issues' 'v.1-99999999999 (1990) 0 issues'; do
+  printf 'journal DAILY\n%s\n' "$line" > history
+  status=0
+  "$PROGRAM" expand --history history holdings 2> errors || status=$?
+  test "$status" = 1
+  grep -q "^history:2: a journal can't have more than" errors
+done
