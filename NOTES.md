@@ -1,7 +1,21 @@
 # Notes
 
 ## Open questions
-None.
+Each says what the program does today, and then the alternative.
+1. **May people edit a library's file while a run is saving it?** An edit that's saved in the
+   instant before the new file takes its place is lost, and the run exits with 0. Editors take no
+   lock, so the cure is to agree not to, or to keep a backup of each file that's replaced.
+2. **Should withdrawing a volume take an issue that it shares with the next or the last?** With
+   `v.10:no.12/v.11:no.1` combined, withdrawing `v.11` also takes v.10's last number, with no
+   warning, and gives `v.1-12, lacking v.11`. It could warn, or keep the issue while v.10 is held.
+   For the same reason `v.1-10, lacking v.3; v.11-12` is refused, as listing v.11 twice.
+3. **Does a later range with a note bring back what's lacking?** `v.1-12, lacking v.3; v.3-5 [annex]`
+   is read as lacking v.3, with no warning. It could be refused, as it is without the note.
+4. **Should `apply` warn of lines whose key has no history?** It passes over them. So if a statement
+   is wrapped onto a second line, such as `v.5:no.1-v.6`, that's taken for a journal named `v.5`, and
+   only the first line is revised. `expand` reports such lines.
+5. **May an `unpublished` line cover a combined issue?** After `monthly, combining 7/8`, the line
+   `v.3:no.5-12 unpublished` is refused, and v.3 needs a line of its own. It could be allowed.
 
 ## Rules that must always hold
 1. My revised statement names exactly the issues that I had, plus arrivals, minus withdrawals.
@@ -46,6 +60,12 @@ None.
 - A journal can't be added to a file that has a key with no history which differs from the
   journal's only in case, in how an accent is typed or in characters that can't be seen.
 - A revised statement has one part for each series, with semicolons between them.
+- A whole volume includes an issue that it shares with another, and either number of a double
+  volume names all of it.
+- `expand` lists from a statement's first held issue to its last, so it leaves out what's lacking
+  before or after those.
 - Each file is saved whole or not at all, but a crash can come between two files.
+- Saving replaces a file, even one that's marked read-only. A symbolic link leads to the new file,
+  but another hard link keeps the old one.
 - A file that's edited during a run is revised as it is when its turn comes to be saved. If it then
   has a mistake or is another library's, it's left alone, and the run exits with 3.

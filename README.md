@@ -33,6 +33,7 @@ issue, `held` or `lacking`, and any notes, with tabs between them.
 | 1 | The input has mistakes, which are listed. No file was changed. |
 | 2 | The command line is wrong, or a file can't be read. No file was changed. |
 | 3 | A file couldn't be saved. Earlier ones were, and the same command can be run again to finish. |
+| 101 | The report couldn't be printed, or the program has a bug. Files may have been saved. |
 
 ## The files
 All are UTF-8 text, with lines that end in LF or CR LF. Blank lines and lines that begin with `#`
@@ -115,6 +116,7 @@ The proofs begin once a text has been read into lines and ranges, and take that 
 - The ends that are chosen for a range name exactly its issues. Neither is an unpublished number or
   volume, or the whole of a volume that's marked `so far`.
 - A journal is divided into exactly its series, and every issue is in one.
+- No journal has more than a million volumes or issue numbers.
 
 **Proved,** of statements and changes:
 - A statement expands to exactly the issues that it lists and doesn't lack, each with the notes of
@@ -149,6 +151,8 @@ on that check. src/terms/revision.stet has the whole rule.
 **Only tested:**
 - Reading: the grammar of statements; dividing files and lists into libraries, journals, arrivals
   and withdrawals; and turning a history's lines into volumes, years and exceptions.
+- That a wrong year is refused, and that a key which only looks like a journal's is noticed. The
+  proofs take a statement to be a journal's only if its key is spelled exactly the same.
 - Writing: that a statement is in its own library's style, with its gaps listed if that asks for it;
   its words and years; that a whole volume is written as one; and that the saved file divides into
   the same lines when it's next read.
