@@ -2,20 +2,9 @@
 
 ## Open questions
 Each says what the program does today, and then the alternative.
-1. **May people edit a library's file while a run is saving it?** An edit that's saved in the
-   instant before the new file takes its place is lost, and the run exits with 0. Editors take no
-   lock, so the cure is to agree not to, or to keep a backup of each file that's replaced.
-2. **Should withdrawing a volume take an issue that it shares with the next or the last?** With
-   `v.10:no.12/v.11:no.1` combined, withdrawing `v.11` also takes v.10's last number, with no
-   warning, and gives `v.1-12, lacking v.11`. It could warn, or keep the issue while v.10 is held.
-   For the same reason `v.1-10, lacking v.3; v.11-12` is refused, as listing v.11 twice.
-3. **Does a later range with a note bring back what's lacking?** `v.1-12, lacking v.3; v.3-5 [annex]`
-   is read as lacking v.3, with no warning. It could be refused, as it is without the note.
-4. **Should `apply` warn of lines whose key has no history?** It passes over them. So if a statement
-   is wrapped onto a second line, such as `v.5:no.1-v.6`, that's taken for a journal named `v.5`, and
-   only the first line is revised. `expand` reports such lines.
-5. **May an `unpublished` line cover a combined issue?** After `monthly, combining 7/8`, the line
-   `v.3:no.5-12 unpublished` is refused, and v.3 needs a line of its own. It could be allowed.
+1. **Is a shared issue "held" if it arrives in the run that withdraws it?** It's taken to be, as it
+   is for the "not held" warning. So receiving v.10 and withdrawing v.11 warns that their shared
+   issue is "shared with a volume that's kept". The arrival's "also withdrawn" could be enough.
 
 ## Rules that must always hold
 1. My revised statement names exactly the issues that I had, plus arrivals, minus withdrawals.
@@ -31,6 +20,8 @@ Each says what the program does today, and then the alternative.
    together. Those are the unbroken runs of held issues that touch it.
 8. Whether a gap is listed or breaks the range, I hold the same issues, and each keeps exactly its
    notes.
+9. A number that's recorded as unpublished is in no issue and is never a gap. Numbers that are
+   recorded as combined are either in one issue together or all unpublished.
 
 ## Other rules
 - The formats are plain text, without MARC.
@@ -45,9 +36,12 @@ Each says what the program does today, and then the alternative.
 - To hold, receive or withdraw an issue that the history doesn't have is a mistake. A range may
   span or end on unpublished issues, and "lacking" one is dropped when the statement is revised.
 - A slash that the history doesn't have, as in `no.3/4` for two separate issues, is a mistake.
+  A combined issue that's unpublished keeps its slash, so it can be lacking or end a range.
+- An `unpublished` line may cover a combined issue, if one of its ranges has all that issue's
+  numbers. A number that's already unpublished can't be unpublished again, or combined.
 - A history writes a double volume as `v.6/7`, and not as `v.6/v.7`.
 - A series may begin with skipped volumes, but can't have only those.
-- What's lacking has to be within the ranges before it.
+- What's lacking has to be within the ranges before it, and no later range or note brings it back.
 - A note that's only on lacking issues is a mistake. So is a range with no note that comes after a
   "lacking" and overlaps an earlier range.
 - Years on a history's `combined` or `unpublished` line have to agree with its volumes' years.
@@ -62,6 +56,8 @@ Each says what the program does today, and then the alternative.
 - A revised statement has one part for each series, with semicolons between them.
 - A whole volume includes an issue that it shares with another, and either number of a double
   volume names all of it.
+- Each line that withdraws a held issue that volumes share gets a warning, if some issue of either
+  volume is held after the whole run. A double volume such as `v.6/7` counts as one volume.
 - `expand` lists from a statement's first held issue to its last, so it leaves out what's lacking
   before or after those.
 - Each file is saved whole or not at all, but a crash can come between two files.
