@@ -283,6 +283,38 @@ test "a no-break space after a journal's key doesn't start a second statement" w
   })
 }
 
+// v.10 and v.11 share an issue.
+const estuary = """
+  v.1-6 (1990-1995) quarterly
+  v.7-12 (1996-2001) monthly, combining 7/8
+  v.10:no.12/v.11:no.1 combined
+  """
+
+const wrapped = "library MAR\nstyle compact, lacking\nJES: v.1-3\n  v.5:no.1-v.6\n"
+
+test "a withdrawal from a statement that runs onto a second line is refused" with scenarios {
+  with_tool(() => {
+    write_file("h", "{history_text}\njournal JES\n{estuary}\n")
+    write_file("mar", wrapped)
+    expect run_apply("QUAY K: v.4", "MAR JES: v.6", "quay mar") == CommandResult {
+      exit_code: 1,
+      stderr: "mar:4: this looks like more of JES's statement (a statement has to be on one line)\n",
+    }
+
+    expect read_file("mar") == wrapped and read_file("quay") == quay
+  })
+}
+
+test "a wrapped statement that no change names is passed over" with scenarios {
+  with_tool(() => {
+    write_file("h", "journal JES\n{estuary}\njournal TIDE\nv.1-30 (1980-2009) annual\n")
+    write_file("mar", "{wrapped}TIDE: v.1-20\nV.A.M.: v.1-9\n")
+    expect run_apply("MAR TIDE: v.21", operands: "mar")
+      == CommandResult { stdout: "MAR TIDE\n- v.1-20\n+ v.1-21\n" }
+    expect read_file("mar") == "{wrapped}TIDE: v.1-21\nV.A.M.: v.1-9\n"
+  })
+}
+
 test "whatever fails, a file is the old one or the new one" with scenarios {
   with_tool(() => {
     write_file("in", "MAR J: v.7:no.3\nMAR K: v.1")
