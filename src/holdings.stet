@@ -88,6 +88,13 @@ fn add_entry(edit entries: Map<Text, Entry>, line: Line) {
   }
 }
 
+// A line that begins with a note or a volume may be the rest of the statement above it.
+pub fn looks_like_continuation(text: Str) -> Bool {
+  lower = text.lower_ascii()
+  after_caption = lower.strip_prefix("v.") else lower.strip_prefix("vol.")
+  text.starts_with("[") or after_caption?.get(0) is some('0'..='9')
+}
+
 // Returns the file's text with these journals' statements replaced, or added at the end.
 pub fn Holdings.with_statements(self, statements: Map<Text, Text>) -> Text {
   claim result == @text_with(statements)

@@ -26,3 +26,13 @@ test "a file that isn't laid out as holdings is refused" {
   expect complaint("{head}J v.1:no.2") == "f:3: expected 'JOURNAL: statement'"
   expect complaint("{head}J: v.1\nJ: v.2") == "f:4: J already has a statement, at f:3"
 }
+
+test "a continuation begins with a bracket, or with v. or vol. and a digit" {
+  caption = each("v.", "V.", "vol.", "Vol.", "VOL.", "vOl.")
+  expect looks_like_continuation("{caption}{each(0..=9)}")
+  for rest in ["", "A.M.", " 5", ".5", "é"] { expect not looks_like_continuation(caption + rest) }
+  for key in ["[", "[torn", "v.5-v.6"] { expect looks_like_continuation(key) }
+  for key in ["", "5", "v5", "vols.5", "no.5", "n.s.v.5", "Rev.5", "J[1]"] {
+    expect not looks_like_continuation(key)
+  }
+}

@@ -1,5 +1,8 @@
 // Compares whole revisions with a model, on generated journals. The model writes its input one
 // issue at a time, and reads the revised statement with a small reader of its own.
+import sim
+import ./model/cataloger
+import ./model/periodical
 import ./source { Source }
 
 type Opens = nothing | volume | series
@@ -240,4 +243,49 @@ test "a journal is never new to a library that has a key that reads the same" {
 test "a key that reads differently, or has its own history, is another journal's" {
   expect received_beside("Études2") == "Études2: v.1\nÉtudes: v.2\n"
   expect received_beside("ÉTUDES", also_known: "journal ÉTUDES") == "ÉTUDES: v.1\nÉtudes: v.2\n"
+}
+
+// Returns the mistakes in withdrawing issues of J from a file that has these lines, from its third.
+fn mistakes_in(lines: Str, history_text: Str, withdrawn: Str) -> List<Text> {
+  _ = revise(
+    holdings.parse(Source { name: "file", text: "library L\nstyle compact\n{lines}" }),
+    change_list([withdrawn], :withdrawal),
+    history.parse([Source { name: "history", text: history_text }]),
+  ) catch e {
+    return match e {
+      Mistake(one) => [one.message]
+      Mistakes(several) => several.all.map(one => one.message)
+    }
+  }
+
+  []
+}
+
+test "a drawn statement that's wrapped before any volume or note is refused there" (_run: u64) {
+  journal = periodical.draw("J")
+  text = cataloger.draw(journal, longest_range: 20, may_have_notes: true).text
+  withdrawn = cataloger.draw(journal, longest_range: 2, may_have_notes: false).text
+  expect mistakes_in("J: {text}", journal.history, withdrawn) == []
+  for at in 0..text.size {
+    if not ["[", "v.", "vol. "].any(start => text.bytes[at..].starts_with(start)) { continue }
+    rest = text[at..].replace("vol. ", sim.one_of(["vol.", "Vol."]))
+    line_break = sim.one_of(["\n", "\r\n\t", "\n\n# More\n  "])
+    found = mistakes_in("J: {text[..at]}{line_break}{rest}\nK: v.1", journal.history, withdrawn)
+    expect found.size == 1
+    expect found[0].starts_with("file:{3 + line_break.count("\n")}: ")
+    expect found[0].contains("a statement has to be on one line")
+  }
+}
+
+test "only a line with no history, right after a named statement, is taken for more of it" {
+  known = "journal J\nv.1-6 (1990-1995) annual\njournal v.2\njournal [K]"
+  lines = each(
+    "J: v.1-3\nv.2: v.1",
+    "J: v.1-3\n[K]: v.1",
+    "J: v.1-3\nV.A.M.: v.1\nv.5:no.1",
+    "v.5:no.1\nJ: v.1-3",
+    "K: v.1-3\nv.5:no.1",
+  )
+
+  expect mistakes_in(lines, known, "v.1") == []
 }

@@ -39,7 +39,18 @@ spec fn statement_in(file: Holdings, key: Text) -> Text {
   file.entries.get(key)?.statement else "none"
 }
 
-// A journal with no history, or a statement or a change that can't be read, has no revision.
+// The line after this journal's is more of its statement, and not another journal's.
+spec fn is_wrapped(file: Holdings, key: Text, histories: Histories) -> Bool {
+  lines = file.entries.entry_list()
+  any at in 1..lines.size {
+    lines[at - 1].key == key
+      and not histories.journals.has(lines[at].key)
+      and holdings.looks_like_continuation(lines[at].key)
+  }
+}
+
+// A journal with no history has no revision. Nor has one whose statement is wrapped, or with a
+// statement or a change that can't be read.
 spec fn is_revised_statement(
   after: Text,
   file: Holdings,
@@ -50,6 +61,7 @@ spec fn is_revised_statement(
   opaque
   before = statement_in(file, key)
   histories.journals.get(key) is some(journal)
+    and not is_wrapped(file, key, histories)
     and is_readable(before, journal)
     and is_readable(after, journal)
     and (every change in group { is_readable(change.issues, journal) })
