@@ -22,6 +22,8 @@ Each says what the program does today, and then the alternative.
    notes.
 9. A number that's recorded as unpublished is in no issue and is never a gap. Numbers that are
    recorded as combined are either in one issue together or all unpublished.
+10. A run never succeeds with a change to a statement whose next line continues it, by README.md's
+    rule, and such a run changes no file.
 
 ## Other rules
 - The formats are plain text, without MARC.

@@ -47,6 +47,13 @@ are skipped.
     JES: volumes 1 to 12, lacking issue 3 of volume 7
     TIDE: volumes 1 to 20 [map room]
 
+A statement has to be on one line. For each one that a change names, `apply` looks at the next line
+that isn't blank or a comment. That line is a mistake if its key, the part before its colon, has no
+history and begins with `[`, or with `v.` or `vol.` and then a digit, in capitals or not. So a second
+line of `v.5:no.1-v.6` is refused. This can't catch them all: one that begins another way, such as
+`,v.5:no.1` or `n.s.v.5:no.1`, is passed over as another journal's, and only the first line is
+revised. `expand` reports every key that has no history.
+
 The style is `compact`, `abbreviated` or `prose`, and may add `lacking`, `years` or both.
 
 | Style | Writes |

@@ -7,6 +7,8 @@ import ./outline { Stretch }
 import ./source { Line, Source }
 import ./style { Style }
 
+pub const one_line_rule = "a statement has to be on one line"
+
 // `bytes` is where the statement is in the file.
 pub data Entry { place: Text, statement: Text, bytes: Stretch }
 
@@ -46,7 +48,10 @@ pub fn parse(file: Source) -> Holdings {
     }
 
     line = lines[at]
-    add_entry(edit entries, line) catch e { fail e.at(line.place) }
+    add_entry(edit entries, line) catch e {
+      if not looks_like_continuation(line.text) { fail e.at(line.place) }
+      fail Mistake("{e.message} ({one_line_rule})").at(line.place)
+    }
   }
 
   Holdings { library, style: house_style, entries, text: file.text }

@@ -36,3 +36,11 @@ test "a continuation begins with a bracket, or with v. or vol. and a digit" {
     expect not looks_like_continuation(key)
   }
 }
+
+test "a second line that can't pass for another journal's gets the reason too" {
+  head = "library MAR\nstyle compact\nJ: v.1\n"
+  expect complaint("{head}{each("v.5-6", "v.4, v.5:no.1", "[torn cover: see Ann]")}")
+    == "f:4: expected 'JOURNAL: statement' (a statement has to be on one line)"
+  expect complaint("{head}v.5:no.1\nK: v.1\nv.5:no.2")
+    == "f:6: v.5 already has a statement, at f:4 (a statement has to be on one line)"
+}

@@ -194,6 +194,7 @@ fn revise_statement(
 
   key = group[0].journal
   journal = histories.journal(key) catch e { fail e.at(group[0].place) }
+  check_is_on_one_line(file, key, histories)
   entry = file.entries.get(key)
   before: Shelf = if entry is some(found) {
     statement.expand(found.statement, journal) catch e { fail e.at(found.place) }
@@ -210,6 +211,18 @@ fn revise_statement(
   after = statement.compress(outcome.held, journal, file.style)
   proof statements_follow_shelves(after, written, outcome.held, before, group, journal)
   Rewrite { journal: key, before: entry?.statement, after }
+}
+
+// A second line such as "v.5:no.1-v.6" reads as the statement of a journal named v.5. Revising only
+// the first line would miss those issues.
+fn check_is_on_one_line(file: Holdings, key: Text, histories: Histories) {
+  at = file.entries.position(key) else return
+  if at + 1 == file.entries.size { return }
+  next = file.entries.key_at(at + 1)
+  if not histories.journals.has(next) and holdings.looks_like_continuation(next) {
+    mistake = Mistake("this looks like more of {key}'s statement ({holdings.one_line_rule})")
+    fail mistake.at(file.entries.value_at(at + 1).place)
+  }
 }
 
 pub fn Revision.report_lines(self) -> List<Text> {
