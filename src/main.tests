@@ -315,6 +315,27 @@ test "a wrapped statement that no change names is passed over" with scenarios {
   })
 }
 
+test "a volume isn't listed twice for sharing an issue with the one before it" with scenarios {
+  check_rewrite(
+    "compact, lacking",
+    before: "v.1-10, lacking v.3; v.11-12",
+    after: "v.1-12",
+    arrives: "v.3",
+    published: estuary,
+  )
+}
+
+test "a range of nothing but a shared issue that's already listed is refused" with scenarios {
+  with_tool(() => {
+    write_file("h", "journal JES\n{estuary}\n")
+    write_file("mar", "{marlow_head}JES: v.1-12, lacking v.3; v.10:no.12/v.11:no.1\n")
+    expect run_apply("MAR JES: v.3", operands: "mar") == CommandResult {
+      exit_code: 1,
+      stderr: "mar:3: v.10:no.12 is listed twice (if it's lacking, put a comma before it)\n",
+    }
+  })
+}
+
 test "whatever fails, a file is the old one or the new one" with scenarios {
   with_tool(() => {
     write_file("in", "MAR J: v.7:no.3\nMAR K: v.1")
