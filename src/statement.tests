@@ -64,6 +64,48 @@ test "'lacking' doesn't quietly cancel a range that's said to be held" {
     == "v.2 is listed twice (if it's lacking, put a comma before it)"
 }
 
+// Of its six issues, the second is in two volumes, the third in three, and the others in one.
+const sharing_history = """
+  journal J
+  v.1-4 (1990-1993) semiannual
+  v.5/6 (1994) 3 issues, combining 1/2
+  v.1:no.2/v.2:no.1, v.2:no.2/v.4:no.1 combined
+  """
+
+// Returns every range of that journal's issues, with their positions.
+fn sharing_ranges() -> List<(Text, List<Int>)> {
+  issues = ["v.1:no.1", "v.2:no.1", "v.3", "v.4:no.2", "v.5/6:no.1/2", "v.5/6:no.3"]
+  var ranges = List<(Text, List<Int>)>()
+  for first in 0..issues.size {
+    for last in first..issues.size {
+      positions: List<Int> = List.filled_by(last + 1 - first, offset => first + offset)
+      ranges.push(("{issues[first]}-{issues[last]}", positions))
+    }
+  }
+
+  ranges
+}
+
+test "a range after 'lacking' is read if it adds an issue, and repeats only shared ones" {
+  histories = history.parse([Source { name: "history", text: sharing_history }])
+  (journal, ranges) = (histories.journal("J"), sharing_ranges())
+  for (gap, lacking) in ranges {
+    for (other, listed) in ranges {
+      for (later, added) in ranges {
+        text = "{gap}, {other}, lacking {gap}; {later}"
+        repeated = added.filter(issue => lacking.has(issue) or listed.has(issue))
+        if repeated != added and repeated.all(issue => issue is 1 | 2) {
+          for issue, entry in expand(text, journal) {
+            expect (entry is not none) == ((listed + added).has(issue) and not lacking.has(issue))
+          }
+        } else {
+          expect expand(text, journal) fails Mistake { .. }
+        }
+      }
+    }
+  }
+}
+
 fn written(picture: Str, house_style: Str = "compact") -> Text {
   compress(pictured(picture), sample(), style.parse(house_style))
 }
