@@ -45,7 +45,8 @@ Each says what the program does today, and then the alternative.
 - A series may begin with skipped volumes, but can't have only those.
 - What's lacking has to be within the ranges before it, and no later range or note brings it back.
 - A note that's only on lacking issues is a mistake. So is a range with no note that comes after a
-  "lacking" and overlaps an earlier range.
+  "lacking" and overlaps earlier ranges, unless it does so only in issues that two volumes share,
+  and also has an issue that no earlier range has.
 - Years on a history's `combined` or `unpublished` line have to agree with its volumes' years.
 - Parentheses hold only years. Anything else in them, such as a month, is refused and not dropped.
 - A change for a library whose file wasn't given is a mistake, and so are two files for one library.

@@ -82,6 +82,11 @@ wording until its issues change.
 | `v.1-6, lacking v.2, v.3:no.1; v.9` | What's lacking runs to the next semicolon. |
 | `none` | No issues. |
 
+What a statement lists as lacking stays lacking, whatever range or note comes later. So
+`v.1-12, lacking v.3; v.3-5 [annex]` doesn't hold v.3. After a `lacking`, a range with no note is
+refused as listed twice if it overlaps earlier ranges. The exception is one that overlaps them only
+in issues that two volumes share, and has an issue of its own, as in `v.1-10, lacking v.3; v.11-12`.
+
 ### Arrivals and withdrawals
 Each line has a library, a journal, and issues written as in a statement. Arrivals may have notes.
 

@@ -296,6 +296,18 @@ pub fn Journal.cover(self, issue: Size) -> Point {
   }
 }
 
+// Whether the issue has numbers in more than one volume, as v.10:no.12/v.11:no.1 does.
+pub fn Journal.is_shared(self, issue: Size) -> Bool {
+  claim result == any one in @volumes {
+    any other in @volumes {
+      one != other and @is_in_volume(issue, one) and @is_in_volume(issue, other)
+    }
+  }
+
+  slots = @issues[issue]
+  @volume_at(slots.start) != @volume_at(slots.end - 1)
+}
+
 fn Journal.volume_at(self, slot: Size) -> Volume {
   claim @volumes.has(result) and result.slots.has(slot)
 

@@ -6,7 +6,6 @@ import ./shelf { Notes, Shelf }
 pub data Stretch { start: Size, end: Size }
 
 pub fn Stretch.has(self, position: Int) -> Bool { @start <= position < @end }
-pub fn Stretch.overlaps(self, other: Stretch) -> Bool { @start < other.end and other.start < @end }
 pub fn Stretch.length(self) -> Int { @end - @start }
 
 pub data Run { issues: Stretch, notes: Notes }

@@ -113,7 +113,7 @@ fn resolve(text: Str, journal: Journal) -> Outline {
     if range.is_lacking {
       add_gap(edit listed, range, issues)
     } else {
-      add_run(edit listed, range, issues)
+      add_run(edit listed, range, issues, journal)
     }
   }
 
@@ -130,17 +130,28 @@ fn check_notes_are_kept(listed: Outline) {
   }
 }
 
-fn add_run(edit listed: Outline, range: Citation, issues: Stretch) {
+fn add_run(edit listed: Outline, range: Citation, issues: Stretch, journal: Journal) {
   if issues.length() == 0 { fail Mistake("{range.from.first} was never published") }
 
   // In "v.1-12, lacking v.3; v.5", the cataloger may well have meant that v.5 is lacking.
   if range.notes.is_empty()
       and not listed.lacking.is_empty()
-      and listed.runs.any(run => run.issues.overlaps(issues)) {
+      and is_listed_twice(issues, listed.runs, journal) {
     fail Mistake("{range.from.first} is listed twice (if it's lacking, put a comma before it)")
   }
 
   listed.runs.push(Run { issues, notes: Set.of(range.notes) })
+}
+
+// "v.1-10" and "v.11-12" can't help overlapping in an issue that v.10 and v.11 share.
+fn is_listed_twice(issues: Stretch, earlier: [Run], journal: Journal) -> Bool {
+  for run in earlier {
+    for issue in max(issues.start, run.issues.start)..min(issues.end, run.issues.end) {
+      if not journal.is_shared(issue) { return true }
+    }
+  }
+
+  is_covered(issues, earlier, run => run.issues)
 }
 
 fn add_gap(edit listed: Outline, range: Citation, issues: Stretch) {

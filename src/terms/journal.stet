@@ -82,6 +82,10 @@ spec fn Journal.may_cite(self, label: Label) -> Bool {
   }
 }
 
+spec fn Journal.is_in_volume(self, at: Int, volume: Volume) -> Bool {
+  @issues.get(at) is some(issue) and fills_any(issue, volume.slots)
+}
+
 pub spec fn Journal.is_in_series(self, at: Int, series: Series) -> Bool {
   @issues.get(at) is some(issue)
     and any volume in @volumes { volume.series == series and fills_any(issue, volume.slots) }
