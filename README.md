@@ -93,6 +93,13 @@ Each line has a library, a journal, and issues written as in a statement. Arriva
     MAR JES: n.s. v.1-6/7
     QUAY JES: v.7 [annex]
 
+A whole volume includes an issue that it shares, so withdrawing v.11 can take v.10's last number.
+If any issue of either volume is still held after the run, that line gets a warning:
+
+    out.txt:1: warning: shared with a volume that's kept: v.10:no.12/v.11:no.1 (1999/2000)
+
+To keep that issue, withdraw `v.11:no.2-12` instead.
+
 ### Publishing histories
 
     journal JES Journal of Estuary Studies

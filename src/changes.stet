@@ -77,6 +77,7 @@ pub fn apply(before: Shelf, changes: [Change], journal: Journal) -> Outcome {
       }
   }
 
+  held = shelf.revise(before, arrivals, withdrawals)
   var warnings = List<Text>()
   for each in located {
     match each.change.direction {
@@ -89,16 +90,31 @@ pub fn apply(before: Shelf, changes: [Change], journal: Journal) -> Outcome {
         )
         each.warn(edit warnings, journal, "also withdrawn", issue => withdrawals[issue] is not none)
       }
-      :withdrawal => each.warn(
-        edit warnings,
-        journal,
-        "not held",
-        issue => before[issue] is none and arrivals[issue] is none,
-      )
+      :withdrawal => {
+        each.warn(edit warnings, journal, "not held", issue => is_absent(issue, before, arrivals))
+        each.warn(
+          edit warnings,
+          journal,
+          "shared with a volume that's kept",
+          issue => not is_absent(issue, before, arrivals)
+            and is_shared_with_kept(issue, held, journal),
+        )
+      }
     }
   }
 
-  Outcome { held: shelf.revise(before, arrivals, withdrawals), warnings }
+  Outcome { held, warnings }
+}
+
+// There's no copy for a withdrawal to take.
+fn is_absent(issue: Size, before: Shelf, arrivals: Shelf) -> Bool {
+  before[issue] is none and arrivals[issue] is none
+}
+
+fn is_shared_with_kept(issue: Size, kept: Shelf, journal: Journal) -> Bool {
+  if not journal.is_shared(issue) { return false }
+  around = journal.volumes_around(issue)
+  kept[around.start..around.end].any(entry => entry is not none)
 }
 
 fn locate_all(changes: [Change], journal: Journal) -> List<Located> {

@@ -1,8 +1,13 @@
 import ./history
 import ./pictures { drawn }
 
-fn applied(before: Str, arrivals: Str = "", withdrawals: Str = "") -> Outcome {
-  histories = history.parse([Source { name: "h", text: "journal J\nv.1-4 (1991-1994) annual" }])
+fn applied(
+  before: Str,
+  arrivals: Str = "",
+  withdrawals: Str = "",
+  published: Str = "v.1-4 (1991-1994) annual",
+) -> Outcome {
+  histories = history.parse([Source { name: "h", text: "journal J\n{published}" }])
   changes = parse([Source { name: "in", text: arrivals }], :arrival)
     + parse([Source { name: "out", text: withdrawals }], :withdrawal)
   apply(drawn(before), changes, histories.journal("J"))
@@ -26,6 +31,42 @@ test "a change that has no effect gets a warning" {
       "out:1: warning: not held: v.3:no.1 (1993) and 1 more",
     ],
   }
+}
+
+// Its issues are:  v.1 1 2 3/ | v.2 /1 2 3/ | v.3 /1 2 3
+const sharing = "v.1-3 (1991-1993) 3 issues\nv.1:no.3/v.2:no.1, v.2:no.3/v.3:no.1 combined"
+const first_shared = "warning: shared with a volume that's kept: v.1:no.3/v.2:no.1 (1991/1992)"
+
+fn weeded(before: Str, withdrawals: Str, arrivals: Str = "") -> List<Text> {
+  applied(before, arrivals, withdrawals, sharing).warnings
+}
+
+test "taking a shared issue from a volume that's kept gets a warning, however it's worded" {
+  issues = each("v.1", "v.1:no.3", "issue 1 of volume 2", "v.1:no.3/v.2:no.1", "v.2-3")
+  expect weeded("#######", "L J: {issues}") == ["out:1: {first_shared}"]
+}
+
+test "each line gets one warning for all its shared issues" {
+  expect weeded("#######", "L J: v.2\nL J: v.1:no.3, v.2:no.1")
+    == ["out:1: {first_shared} and 1 more", "out:2: {first_shared}"]
+}
+
+test "a volume is kept if any of its issues is held after the whole run" {
+  expect weeded(each("#.#....", "..#.#.."), "L J: v.1:no.3") == ["out:1: {first_shared}"]
+  expect weeded("..#....", "L J: v.1:no.3", "L J: v.2:no.2") == ["out:1: {first_shared}"]
+  expect weeded("..#..##", "L J: v.1:no.3") == []
+  expect weeded("#####..", each("L J: v.1-2", "L J: v.1\nL J: v.2")) == []
+}
+
+test "a shared issue gets no such warning unless it's taken" {
+  expect weeded("#######", "L J: v.1, lacking v.1:no.3") == []
+  expect weeded("##.####", "L J: v.1")
+    == ["out:1: warning: not held: v.1:no.3/v.2:no.1 (1991/1992)"]
+}
+
+test "a shared issue that arrives in the same run counts as held" {
+  expect weeded("##.....", "L J: v.1", "L J: v.2")
+    == ["in:1: warning: also withdrawn: v.1:no.3/v.2:no.1 (1991/1992)", "out:1: {first_shared}"]
 }
 
 test "every change that can't be made is reported" {

@@ -308,6 +308,19 @@ pub fn Journal.is_shared(self, issue: Size) -> Bool {
   @volume_at(slots.start) != @volume_at(slots.end - 1)
 }
 
+// Returns all the issues of the volumes that this one is in.
+pub fn Journal.volumes_around(self, issue: Size) -> Stretch {
+  claim every other in 0..@issues.size {
+    result.has(other) == any volume in @volumes {
+      @is_in_volume(issue, volume) and @is_in_volume(other, volume)
+    }
+  }
+
+  slots = @issues[issue]
+  (first, last) = (@volume_at(slots.start), @volume_at(slots.end - 1))
+  @issues_in(Stretch { start: first.slots.start, end: last.slots.end })
+}
+
 fn Journal.volume_at(self, slot: Size) -> Volume {
   claim @volumes.has(result) and result.slots.has(slot)
 

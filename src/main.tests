@@ -137,13 +137,14 @@ fn check_rewrite(
   arrives: Str = "none",
   withdrawn: Str = "none",
   published: Str = annual,
+  warnings: Str = "",
 ) {
   with_tool(() => {
     head = "library MAR\nstyle {house_style}\n"
     write_file("h", "journal ALM\n{published}\n")
     write_file("mar", "{head}ALM: {before}\n")
     expect run_apply("MAR ALM: {arrives}", "MAR ALM: {withdrawn}", "mar")
-      == CommandResult { stdout: "MAR ALM\n- {before}\n+ {after}\n" }
+      == CommandResult { stdout: "MAR ALM\n- {before}\n+ {after}\n", stderr: warnings }
     expect read_file("mar") == "{head}ALM: {after}\n"
   })
 }
@@ -334,6 +335,17 @@ test "a range of nothing but a shared issue that's already listed is refused" wi
       stderr: "mar:3: v.10:no.12 is listed twice (if it's lacking, put a comma before it)\n",
     }
   })
+}
+
+test "weeding a volume warns of the issue that it takes from its neighbor" with scenarios {
+  check_rewrite(
+    "compact",
+    before: "v.1-12",
+    after: "v.1-v.10:no.11,v.12",
+    withdrawn: "v.11",
+    published: estuary,
+    warnings: "out:1: warning: shared with a volume that's kept: v.10:no.12/v.11:no.1 (1999/2000)\n",
+  )
 }
 
 test "whatever fails, a file is the old one or the new one" with scenarios {

@@ -100,13 +100,15 @@ fn notes_after(issue: Int, before: Held, changes: [Change]) -> List<Text>? {
   cataloger.with_notes(none, changes.flat_map(change => change.named[issue] else []))
 }
 
+const breaks_a_volume = "shared with a volume that's kept"
+
 fn warnings(journal: Periodical, before: Held, changes: [Change]) -> Text {
   var text = ""
   for change in changes {
-    for reason in ["already held", "also withdrawn", "not held"] {
+    for reason in ["already held", "also withdrawn", "not held", breaks_a_volume] {
       issues = journal
         .issues_where(_ => true)
-        .filter(issue => doubt(change, issue, before, changes) == reason)
+        .filter(issue => doubt(journal, change, issue, before, changes) == reason)
       first = issues.first() else continue
       text += "{change.place}: warning: {reason}: {wording.issue_name(journal, first)}"
       text += if issues.size == 1 { "\n" } else { " and {issues.size - 1} more\n" }
@@ -116,11 +118,23 @@ fn warnings(journal: Periodical, before: Held, changes: [Change]) -> Text {
   text
 }
 
-fn doubt(change: Change, issue: Int, before: Held, changes: [Change]) -> Text? {
+fn doubt(
+  journal: Periodical,
+  change: Change,
+  issue: Int,
+  before: Held,
+  changes: [Change],
+) -> Text? {
   if change.named[issue] is none { return none }
   if change.is_arrival and is_withdrawn(issue, changes) { return "also withdrawn" }
   if change.is_arrival and before[issue] is not none { return "already held" }
-  if before[issue] is none and not is_received(issue, changes) { "not held" } else { none }
+  if before[issue] is none and not is_received(issue, changes) { return "not held" }
+  volumes = journal.numbers.filter(each => each.issue == issue).map(each => each.volume)
+  if change.is_arrival or volumes.all(volume => volume == volumes[0]) { return none }
+  is_kept = journal
+    .issues_where(volume => volumes.has(volume))
+    .any(other => notes_after(other, before, changes) is not none)
+  if is_kept { breaks_a_volume } else { none }
 }
 
 // Lays a file out untidily, twice over: with its old statements, and with the revised ones.
