@@ -120,6 +120,9 @@ To keep that issue, withdraw `v.11:no.2-12` instead.
   numbers start there, and run on from volume to volume.
 - `combined` and `unpublished` lines come after the volumes that they're about. A volume number
   that was skipped needs only its `unpublished` line.
+- An `unpublished` line may cover a combined issue, if one of its ranges has all of that issue's
+  numbers. After `combining 7/8`, `v.3:no.5-12` may be unpublished, but not `v.3:no.8-12`. A
+  statement may still say `lacking v.3:no.7/8`, which is dropped when it's revised.
 - If you list only part of the current volume, mark it `so far`. It's then never written as a whole
   volume, so no statement comes to claim its later issues.
 - A journal may have up to a million volumes, and a million issue numbers in all.

@@ -47,6 +47,49 @@ test "combined and unpublished issues" {
     == "v.1:no.1(1990) v.9/10:no.1(1991)"
 }
 
+// The numbers 1 to 8, in two volumes, were meant to come out as 1/2, 3, 4/6, 7 and 8.
+const with_combined = """
+  v.1-2 (1990-1991) quarterly, numbered from 1
+  v.1:no.1/2, v.1:no.4/v.2:no.6 combined
+  """
+
+test "a range is unpublished just if it has the whole of each issue that it touches" {
+  var lines: Text = with_combined, left = published(with_combined).words().map(cover => "{cover}")
+  var issues: List<List<Int>> = [[1, 2], [3], [4, 5, 6], [7], [8]]
+  for _ in 0..2 {
+    first = each(1..=8)
+    last = each(first..=8)
+    lines += "\nv.{(first + 3) / 4}:no.{first}-v.{(last + 3) / 4}:no.{last} unpublished"
+    within = issues.filter(numbers => numbers.all(number => first <= number <= last))
+    if within.sum(numbers => numbers.size) != last + 1 - first {
+      expect published(lines).ends_with("already combined or unpublished")
+      return
+    }
+
+    for numbers in within {
+      at = issues.find(numbers) else panic("it's one of the issues")
+      issues.remove(at)
+      left.remove(at)
+    }
+
+    expect published(lines) == left.join(" ")
+  }
+}
+
+test "one range has to cover a combined issue, which can't then be combined again" {
+  expect published("{with_combined}\nv.1-2 unpublished") == ""
+  lines = each(
+    "v.1:no.1, v.1:no.2 unpublished",
+    "v.1, v.2 unpublished",
+    "v.2:no.5/6 unpublished",
+    "v.1:no.1/2 unpublished\nv.1:no.1/2 combined",
+    "v.1:no.1/2 unpublished\nv.1:no.2/3 combined",
+    "v.1:no.1/3 combined",
+  )
+
+  expect published("{with_combined}\n{lines}").ends_with("already combined or unpublished")
+}
+
 test "a history that's incomplete or contradicts itself is refused" {
   expect published("v.1 (1990) annual\nv.3 (1992) annual") == "h:3: v.3 doesn't follow v.1"
   expect published("v.1 (1990) annual\nn.s. v.1 (1991) annual\nv.2 (1992) annual")

@@ -31,7 +31,8 @@ const max_count = 1_000_000
 
 pub type Journal {
   pub readonly volumes: List<Volume> = [],
-  issues: List<Stretch> = [],  // The slots of each published issue.
+  issues: List<Stretch> = [],    // The slots of each published issue.
+  canceled: List<Stretch> = [],  // The slots of each combined issue that never came out.
 }
   claim @volumes.size <= max_count and slot_count(@volumes) <= max_count
 
@@ -61,11 +62,21 @@ pub type Journal {
   // No issue is in two series.
   claim every issue in @issues { is_in_one_series(issue, @volumes) }
 
-  // No later line of a history brings back an unpublished number, or undoes a combined issue.
+  // None of a canceled issue's numbers is in a published one.
+  claim every planned in @canceled {
+    planned.end <= slot_count(@volumes) and every issue in @issues { not fills_any(issue, planned) }
+  }
+
+  // No later line of a history brings back an unpublished number. A combined issue stays whole, or
+  // else is canceled whole.
   claim every method {
     (every slot in 0..slot_count(old @volumes) {
       (old self).is_published(slot) or not @is_published(slot)
-    }) and every issue in old @issues { issue.length() == 1 or @issues.has(issue) }
+    })
+      and (every issue in old @issues {
+        issue.length() == 1 or @issues.has(issue) or @canceled.has(issue)
+      })
+      and every planned in old @canceled { @canceled.has(planned) }
   }
 
 pub fn Journal.new() -> Journal { Journal {} }
@@ -135,55 +146,63 @@ pub fn Journal.combine(edit self, first: Label, last: Label) {
 
   if first.series != last.series { fail Mistake("a combined issue can't be in two series") }
 
-  at = @remove_single_issues(slots)
-  @issues.insert(at, slots)
+  found = @issues_filling(slots)
+  if @issues[found.start..found.end].any(issue => issue.length() > 1) { fail already_recorded() }
+  prove every planned in @canceled { not fills_any(slots, planned) } by {
+    prove if fills_any(slots, planned) { @is_published(max(slots.start, planned.start)) }
+  }
+
+  @issues.remove_range(found.start, found.end)
+  prove every issue: Stretch { @issues.has(issue) == (old self).has_outside(issue, slots) }
+  @issues.insert(found.start, slots)
 }
 
 pub fn Journal.unpublish(edit self, first: Label, last: Label) {
   claim @volumes == old @volumes
 
-  // No issue has any of these numbers now, and the other issues are as they were.
+  // No issue has any of these numbers now, and the other issues and numbers are as they were.
   claim if succeeds {
     any slots: Stretch {
       @spans(first, last, slots)
-        and every issue: Stretch { @issues.has(issue) == (old self).has_outside(issue, slots) }
+        and (every issue: Stretch { @issues.has(issue) == (old self).has_outside(issue, slots) })
+        and every slot: Int {
+          (old self).is_published(slot) == (@is_published(slot) or slots.has(slot))
+        }
     }
   }
 
-  _ = @remove_single_issues(@slots_between(first, last))
+  found = @issues_filling(@slots_between(first, last))
+  @canceled += @issues[found.start..found.end].filter(issue => issue.length() > 1)
+  @issues.remove_range(found.start, found.end)
 }
 
-// Returns the position that they had.
-fn Journal.remove_single_issues(edit self, slots: Stretch) -> Size {
+// Returns the issues that fill all of these slots, and no others.
+fn Journal.issues_filling(self, slots: Stretch) -> Stretch {
   proved require slots.start <= slots.end
-  claim @volumes == old @volumes
+  claim if succeeds { result == @issues_in(slots) }
   claim if succeeds {
-    every issue: Stretch { @issues.has(issue) == (old self).has_outside(issue, slots) }
+    every slot in slots.start..slots.end { @is_published(slot) }
   }
 
   claim if succeeds {
-    every slot in slots.start..slots.end { (old self).is_published(slot) }
-  }
-
-  claim if succeeds and slots.start < slots.end {
-    every at, issue in @issues {
-      if at < result { issue.end <= slots.start } else { slots.end <= issue.start }
+    every issue in @issues {
+      if fills_any(issue, slots) { slots.includes(issue) }
     }
   }
 
   found = @issues_in(slots)
-  singles = List.filled_by(slots.length(), at => Stretch {
-    start: slots.start + at,
-    end: slots.start + at + 1,
-  })
-
-  if @issues[found.start..found.end] != singles {
-    fail Mistake("some of these numbers are already combined or unpublished")
+  var next = slots.start
+  for issue in @issues[found.start..found.end] {
+    if issue.start != next { fail already_recorded() }
+    next = issue.end
   }
 
-  prove every slot in slots.start..slots.end { @issues[found.start + slot - slots.start].has(slot) }
-  @issues.remove_range(found.start, found.end)
-  found.start
+  if next != slots.end { fail already_recorded() }
+  found
+}
+
+fn already_recorded() -> Mistake {
+  Mistake("some of these numbers are already combined or unpublished")
 }
 
 // Returns the published issues in a range, which may be none.
@@ -221,9 +240,8 @@ fn Journal.check_point(self, point: Point) {
   @check_years(point)
   if point.first == point.last { return }
   slots = @slots_between(point.first, point.last)
-  is_combined = @issues.get(@issues_in(slots).start) is some(issue)
-    and issue.start <= slots.start
-    and slots.end <= issue.end
+  is_combined = (@issues.get(@issues_in(slots).start) is some(issue) and issue.includes(slots))
+    or @canceled.any(planned => planned.includes(slots))
   if not is_combined {
     fail Mistake("the history doesn't combine {point.first} with {point.last}")
   }

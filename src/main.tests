@@ -348,6 +348,39 @@ test "weeding a volume warns of the issue that it takes from its neighbor" with 
   )
 }
 
+const gazette = "v.1-5 (1938-1942) monthly, combining 7/8"
+
+test "a suspension may span a combined issue" with scenarios {
+  check_rewrite(
+    "compact, lacking",
+    before: "v.1-5, lacking v.3",
+    after: "v.1-5",
+    arrives: "v.3:no.1-4",
+    published: "{gazette}\nv.3:no.5-12 unpublished",
+  )
+}
+
+test "a combined issue that never came out is dropped from what's lacking" with scenarios {
+  check_rewrite(
+    "compact, lacking",
+    before: "v.1-3, lacking v.2:no.7/8,v.3:no.7/8",
+    after: "v.1-5, lacking v.3:no.7/8",
+    arrives: "v.5",
+    published: "{gazette}\nv.2:no.7/8 unpublished\nv.4 unpublished",
+  )
+}
+
+test "a suspension can't begin halfway through a combined issue" with scenarios {
+  with_tool(() => {
+    write_file("h", "journal GAZ\n{gazette}\nv.3:no.8-12 unpublished\n")
+    write_file("mar", "{marlow_head}GAZ: v.1-2\n")
+    expect run_apply("MAR GAZ: v.4", operands: "mar") == CommandResult {
+      exit_code: 1,
+      stderr: "h:3: some of these numbers are already combined or unpublished\n",
+    }
+  })
+}
+
 test "whatever fails, a file is the old one or the new one" with scenarios {
   with_tool(() => {
     write_file("in", "MAR J: v.7:no.3\nMAR K: v.1")

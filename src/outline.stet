@@ -6,6 +6,11 @@ import ./shelf { Notes, Shelf }
 pub data Stretch { start: Size, end: Size }
 
 pub fn Stretch.has(self, position: Int) -> Bool { @start <= position < @end }
+
+pub fn Stretch.includes(self, other: Stretch) -> Bool {
+  @start <= other.start and other.end <= @end
+}
+
 pub fn Stretch.length(self) -> Int { @end - @start }
 
 pub data Run { issues: Stretch, notes: Notes }

@@ -48,6 +48,19 @@ test "to lack an unpublished issue is to lack nothing" {
   expect expand("v.1-4, lacking v.3:no.1", sample()) == expand("v.1-4", sample())
 }
 
+test "a combined issue that never came out may be lacking or end a range, but isn't held" {
+  text = "{sample_history}\nv.2, v.3:no.3/v.4:no.1 unpublished"
+  histories = history.parse([Source { name: "history", text }])
+  journal = histories.journal("J")
+  expect expand("v.1-4, lacking v.2:no.2/3, v.3:no.3/v.4:no.1 (1992/1993)", journal)
+    == pictured("### # ## .. .. .")
+  expect expand("v.2:no.2/3-v.3:no.3/v.4:no.1", journal) == pictured("... # .. .. .. .")
+  expect expand("v.2:no.2/3", journal) fails Mistake { message: "v.2:no.2 was never published" }
+  expect expand("v.1-4, lacking v.2:no.1/2", journal) fails Mistake {
+    message: "the history doesn't combine v.2:no.1 with v.2:no.2",
+  }
+}
+
 test "a statement whose meaning is in doubt is refused" {
   expect complaint("v.3:no.1") == "v.3:no.1 was never published"
   expect complaint("v.1-2, lacking v.1:no.2, v.4")
