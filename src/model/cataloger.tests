@@ -35,7 +35,11 @@ fn draw_end(journal: Periodical, at: Int) -> (End, Int, Int) {
     return (:whole(draw_name(number.volume)), places[0], places[places.size - 1])
   }
 
-  if number.issue is some(issue) and one_in(2) { return (wording.cover(journal, issue), at, at) }
+  combined = journal.numbers.filter(each => each.group == number.group)
+  if one_in(2) {
+    return (:issue(combined[0], combined[combined.size - 1]), at, at)
+  }
+
   (:issue(number, number), at, at)
 }
 

@@ -21,8 +21,9 @@ pub table Series | compact: Str | abbreviated: Str | prose: Str {
 
 pub data Volume { series: Series, number: Pair, years: Pair, is_unfinished: Bool }
 
-// A number that a volume was meant to have, and which issue it came out in, if any.
-pub data Number { volume: Volume, number: Int, issue: Int? }
+// A number that a volume was meant to have, and which issue it came out in, if any. Numbers that
+// are combined have the same `group`, even if they never came out.
+pub data Number { volume: Volume, number: Int, issue: Int?, group: Int }
 
 pub data Periodical { key: Text, history: Text, numbers: List<Number> = [], issue_count: Int = 0 }
 
@@ -41,7 +42,7 @@ pub fn Periodical.issues_where(self, is_wanted: fn(Volume) -> Bool) -> List<Int>
 
 // `joined` is a number that came out in one issue with the number before it.
 type Fate = issued | joined | unpublished
-data Planned { volume: Volume, number: Int, fate: Fate }
+data Planned { volume: Volume, number: Int, fate: Fate, is_suspended: Bool = false }
 
 pub fn draw(key: Str) -> Periodical {
   var history = "journal {key} A Title\n", plan = List<Planned>()
@@ -51,11 +52,14 @@ pub fn draw(key: Str) -> Periodical {
   }
 
   draw_exceptions(edit history, edit plan)
-  var periodical = Periodical { key, history }
+  draw_suspensions(edit history, edit plan)
+  var periodical = Periodical { key, history }, group = 0
   for each in plan {
-    if each.fate == :issued { periodical.issue_count += 1 }
-    issue: Int? = if each.fate == :unpublished { none } else { periodical.issue_count - 1 }
-    periodical.numbers.push(Number { volume: each.volume, number: each.number, issue })
+    is_published = each.fate != :unpublished and not each.is_suspended
+    if each.fate != :joined { group += 1 }
+    if each.fate == :issued and is_published { periodical.issue_count += 1 }
+    issue: Int? = if is_published { periodical.issue_count - 1 } else { none }
+    periodical.numbers.push(Number { volume: each.volume, number: each.number, issue, group })
   }
 
   periodical
@@ -135,6 +139,22 @@ fn draw_exceptions(edit history: Text, edit plan: List<Planned>) {
       history += "/{plan[last].name()}{years} combined\n"
       for at in first + 1..=last { plan[at].fate = :joined }
     }
+  }
+}
+
+// Leaves some ranges unpublished, with the whole of any combined issue in them.
+fn draw_suspensions(edit history: Text, edit plan: List<Planned>) {
+  for first in 0..plan.size {
+    if plan[first].fate != :issued or not one_in(8) { continue }
+    var last = first + Sim.below(3)
+    while plan.get(last + 1)?.fate == :joined { last += 1 }
+    series = plan[first].volume.series
+    is_free = plan.get(last)?.volume.series == series
+      and plan[first..last + 1].all(each => each.fate != :unpublished and not each.is_suspended)
+    if not is_free { continue }
+    years = draw_years(plan[first].volume.years, plan[last].volume.years)
+    history += "{series.compact}{plan[first].name()}-{plan[last].name()}{years} unpublished\n"
+    for at in first..=last { plan[at].is_suspended = true }
   }
 }
 
