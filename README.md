@@ -22,6 +22,9 @@ This prints each statement that changes, beginning with:
 
 Without `--dry-run`, it also saves the libraries' files. The other options can be repeated.
 
+**Don't edit a library's file while a run is saving it.** Your edit could be lost with no warning,
+and no backups are kept.
+
 To see how statements are understood, list their issues. Each row has a library, a journal, an
 issue, `held` or `lacking`, and any notes, with tabs between them.
 
@@ -49,10 +52,10 @@ are skipped.
 
 A statement has to be on one line. For each one that a change names, `apply` looks at the next line
 that isn't blank or a comment. That line is a mistake if its key, the part before its colon, has no
-history and begins with `[`, or with `v.` or `vol.` and then a digit, in capitals or not. So a second
-line of `v.5:no.1-v.6` is refused. This can't catch them all: one that begins another way, such as
-`,v.5:no.1` or `n.s.v.5:no.1`, is passed over as another journal's, and only the first line is
-revised. `expand` reports every key that has no history.
+history and begins with `[`, or with `v.` or `vol.` and then a digit, in capitals or not. So a
+second line of `v.5:no.1-v.6` is refused. This can't catch them all: one that begins another way,
+such as `,v.5:no.1` or `n.s.v.5:no.1`, is passed over as another journal's, and only the first line
+is revised. `expand` reports every key that has no history.
 
 The style is `compact`, `abbreviated` or `prose`, and may add `lacking`, `years` or both.
 
@@ -132,7 +135,8 @@ The proofs begin once a text has been read into lines and ranges, and take that 
 
 **Proved,** of a journal's numbering:
 - A number that's recorded as unpublished is in no issue, and numbers that are recorded as combined
-  are in one issue together. No later line undoes either, and no number is in two issues.
+  are either in one issue together or all unpublished. No later line undoes either, and no number is
+  in two issues. Recording a range as unpublished takes no number outside it.
 - A range names exactly the published issues that have a number from one end to the other, and each
   of them once.
 - The ends that are chosen for a range name exactly its issues. Neither is an unpublished number or
@@ -162,6 +166,8 @@ The proofs begin once a text has been read into lines and ranges, and take that 
   journal's line goes at the end.
 - What's saved is the revision of what the file held when it was read for saving. A run that
   succeeds has saved the file of every library that has a change, unless it's a dry run.
+- A file is never saved with a change to a statement whose next line has a key that has no history
+  and looks like a continuation.
 - A dry run saves nothing, and nothing is saved until the step that works out every file's revision
   has succeeded.
 
@@ -175,6 +181,7 @@ on that check. src/terms/revision.stet has the whole rule.
   and withdrawals; and turning a history's lines into volumes, years and exceptions.
 - That a wrong year is refused, and that a key which only looks like a journal's is noticed. The
   proofs take a statement to be a journal's only if its key is spelled exactly the same.
+- Which keys look like a continuation, and which ranges count as listed twice.
 - Writing: that a statement is in its own library's style, with its gaps listed if that asks for it;
   its words and years; that a whole volume is written as one; and that the saved file divides into
   the same lines when it's next read.
@@ -185,5 +192,5 @@ on that check. src/terms/revision.stet has the whole rule.
 
 Whole runs are compared with a separate model, in src/model, on generated catalogs. Those have
 several libraries and journals, every style, overlapping changes, issues with several notes, shared
-issues, double and skipped volumes, continuous numbering and `so far`. Revising 10,000 journals of
-50 years each takes about a second and 260 MB.
+issues, suspensions, double and skipped volumes, continuous numbering and `so far`. Revising 10,000
+journals of 50 years each takes about a second and 260 MB.
