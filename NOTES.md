@@ -2,9 +2,15 @@
 
 ## Open questions
 Each says what the program does today, and then the alternative.
-1. **Is a shared issue "held" if it arrives in the run that withdraws it?** It's taken to be, as it
-   is for the "not held" warning. So receiving v.10 and withdrawing v.11 warns that their shared
-   issue is "shared with a volume that's kept". The arrival's "also withdrawn" could be enough.
+1. **What does a date name if an issue and an unpublished number both have it,** as when a new series
+   takes over in midyear? Held, received or withdrawn by itself, it's the issue. As a range's end or
+   after "lacking" it could be either, so it's a mistake, as is a date that only several unpublished
+   numbers have. The issue could always win, but dating one more line could then break rule 13.
+2. **Should a second line that begins `1996:Mar.` or `(1996:Mar.)` count as a continuation?** It's
+   passed over as the statement of a journal named `1996`, since README.md's rule is unchanged, and
+   only the first line is revised. The rule could take in keys that are years.
+3. **Should a hyphen list seasons, as in `dated spring-winter`?** It's refused, since the ticket
+   gives it only for months. It could list each season in the same way.
 
 ## Rules that must always hold
 1. My revised statement names exactly the issues that I had, plus arrivals, minus withdrawals.
@@ -24,6 +30,11 @@ Each says what the program does today, and then the alternative.
    recorded as combined are either in one issue together or all unpublished.
 10. A run never succeeds with a change to a statement whose next line continues it, by README.md's
     rule, and such a run changes no file.
+11. Whether I name an issue by its date or by its number, I end up with the same issues and notes.
+12. Every date that the program writes or accepts for an issue is one that the history gives that
+    issue.
+13. Adding valid dates to a history changes no statement's issues or notes. At most, a date that
+    stands alone is refused once a second issue or number has it.
 
 ## Other rules
 - The formats are plain text, without MARC.
@@ -47,8 +58,16 @@ Each says what the program does today, and then the alternative.
 - A note that's only on lacking issues is a mistake. So is a range with no note that comes after a
   "lacking" and overlaps earlier ranges, unless it does so only in issues that two volumes share,
   and also has an issue that no earlier range has.
-- Years on a history's `combined` or `unpublished` line have to agree with its volumes' years.
-- Parentheses hold only years. Anything else in them, such as a month, is refused and not dropped.
+- Years or dates in parentheses on a history's `combined` or `unpublished` line have to agree with
+  the lines above it. A line of volumes has only years there, and no date stands alone in a history.
+- A line has one `dated` list, which may be longer than the line needs.
+- Parentheses hold only years and dates. Anything else, such as a day, is refused and not dropped.
+- A date's year is written in full, since `June 15` could be a day.
+- A number that's dated `Jan./Mar.` has those two dates, and not February.
+- One date after a range or a whole volume is for both its ends, so `v.7 (1996:Jan.)` is a mistake
+  for a monthly. An end may have two of its own, as in `v.7 (1996:Jan.-Dec.)-v.9`.
+- A double date names the issue that has both its dates, even if another has one of them.
+- A date that stands alone can't have a series' name before it. After it, `no.5` needs its volume.
 - A change for a library whose file wasn't given is a mistake, and so are two files for one library.
 - A statement whose issues don't change keeps its wording. One that no change names isn't even
   read, and needs no history.
@@ -60,7 +79,8 @@ Each says what the program does today, and then the alternative.
 - A whole volume includes an issue that it shares with another, and either number of a double
   volume names all of it.
 - Each line that withdraws a held issue that volumes share gets a warning, if some issue of either
-  volume is held after the whole run. A double volume such as `v.6/7` counts as one volume.
+  volume is held after the whole run. A double volume such as `v.6/7` counts as one volume, and an
+  issue that arrives in the same run counts as held.
 - `expand` lists from a statement's first held issue to its last, so it leaves out what's lacking
   before or after those.
 - Each file is saved whole or not at all, but a crash can come between two files.
