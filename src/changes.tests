@@ -33,6 +33,14 @@ test "a change that has no effect gets a warning" {
   }
 }
 
+test "a warning gives a dated issue's date" {
+  published = "v.1 (1991) annual, dated May\nv.2 (1992) annual"
+  expect applied("#.", "L J: v.1", "L J: v.2", published).warnings == [
+    "in:1: warning: already held: v.1:no.1 (1991:May)",
+    "out:1: warning: not held: v.2:no.1 (1992)",
+  ]
+}
+
 // Its issues are:  v.1 1 2 3/ | v.2 /1 2 3/ | v.3 /1 2 3
 const sharing = "v.1-3 (1991-1993) 3 issues\nv.1:no.3/v.2:no.1, v.2:no.3/v.3:no.1 combined"
 const first_shared = "warning: shared with a volume that's kept: v.1:no.3/v.2:no.1 (1991/1992)"

@@ -4,12 +4,19 @@
 //   range     = point ["-" point] { note }
 //   point     = label ["/" label] [years]
 //   label     = [series] ("v.7" | "v.7:no.3" | "no.3 of v.7") | "no.3" | "3"
+import ./calendar { CoverDate }
 import ./mistake { Mistake }
 import ./numbering { Label, Series, Span }
 import ./tokens { Tokens, parse_number }
 
 // One end of a range. `first` and `last` differ only for a combined issue.
-pub data Point { first: Label, last: Label, years: Span? = none }
+pub data Point {
+  first: Label,
+  last: Label,
+  years: Span? = none,
+  opening_date: CoverDate? = none,  // A date of the issue, or of a whole volume's first issue.
+  closing_date: CoverDate? = none,  // A date of the issue, or of a whole volume's last issue.
+}
 
 pub data Citation { from: Point, to: Point, notes: List<Text> = [], is_lacking: Bool = false }
 

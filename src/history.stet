@@ -3,6 +3,7 @@ import ./citation { Citation }
 import ./journal { Journal, Volume }
 import ./mistake { Mistake }
 import ./numbering { Label, Series, Span }
+import ./schedule { Schedule }
 import ./source { Source }
 import ./tokens { parse_number }
 
@@ -124,6 +125,7 @@ data Pattern {
   is_unfinished: Bool = false,
   numbered_from: Size? = none,
   combined: List<Span> = [],
+  dated: Text? = none,
 }
 
 fn parse_pattern(text: Str) -> Pattern {
@@ -135,7 +137,11 @@ fn parse_pattern(text: Str) -> Pattern {
       ["numbered", "from", number] => pattern.numbered_from = parse_number(number)
       ["combining", numbers] if numbers.cut('/') is (first, some(last)) =>
         pattern.combined.push(Span { first: parse_number(first), last: parse_number(last) })
-      else => fail Mistake("expected 'combining 7/8' or 'numbered from 25', but found '{part}'")
+      ["dated", ..] if pattern.dated is none => pattern.dated = part.trim_prefix("dated")
+      ["dated", ..] => fail Mistake("a line can have only one 'dated' list")
+      else => fail Mistake(
+        "expected 'combining 7/8', 'numbered from 25' or 'dated Jan.-Dec.', but found '{part}'"
+      )
     }
   }
 
@@ -165,6 +171,8 @@ fn add_volumes(edit journal: Journal, range: Citation, pattern: Pattern) {
   }
 
   count = if is_one_volume { 1 } else { numbers.count() }
+  first_year = range.from.years?.first else panic("the line has years")
+  var dates = pattern.dated.map(list => Schedule(list, u16(first_year)))
   for index in 0..count {
     volume = Volume {
       series: first.series,
@@ -176,6 +184,10 @@ fn add_volumes(edit journal: Journal, range: Citation, pattern: Pattern) {
     }
 
     journal.add(volume)
+    if edit dates is some(list) {
+      for slot in volume.slots.start..volume.slots.end { journal.add_date(slot, list.next_date()) }
+    }
+
     for issue in pattern.combined {
       label = volume.label()
       journal.combine(Label { ..label, number: issue.first }, Label { ..label, number: issue.last })

@@ -187,3 +187,37 @@ test "a journal may have exactly the most numbers that are allowed" {
   expect issue_count(full) == 1_000_000
   expect issue_count("{full}\nv.3 (1992) annual") fails Mistake { .. }
 }
+
+// Lists each issue's date, or a hyphen if it has none.
+fn dates(lines: Str) -> Text {
+  histories = parse([Source { name: "h", text: "journal J\n{lines}" }])
+  journal = histories.journal("J")
+  List
+    .filled_by(journal.issue_count(), issue => journal.cover(issue).opening_date?.text() else "-")
+    .join(" ")
+}
+
+test "a list runs on through a line's volumes, and past its unpublished numbers" {
+  expect dates("v.1-4 (1993-1994) 2 issues, dated Jan. Apr. July Oct.\nv.2-v.3:no.1 unpublished")
+    == "1993:Jan. 1993:Apr. 1994:Apr. 1994:July 1994:Oct."
+  expect dates("v.1 (1990) annual\nv.2 (1991) 2 issues so far, dated Jan.-Dec., numbered from 9")
+    == "- 1991:Jan. 1991:Feb."
+}
+
+test "a combined issue shows the first and last dates that its numbers have" {
+  expect dates("v.1 (1990) 3 issues, dated Jan./Feb. Mar. Apr./May, combining 1/3")
+    == "1990:Jan./May"
+  volumes = "v.1 (1990) annual\nv.2 (1991) annual, dated May\nv.3 (1992) semiannual"
+  expect dates("{volumes}\nv.1:no.1/v.3:no.1 combined") == "1991:May -"
+}
+
+test "a date outside its volume's years is refused, and so is a second list" {
+  expect published("v.2-3 (1990-1991) 10 issues, dated Sept.-June")
+    == "h:2: v.2:no.5 would be dated 1991:Jan., but its volume is from 1990"
+  expect published("v.1-2 (1990-1991) quarterly, dated Jan.-Dec.")
+    == "h:2: v.2:no.1 would be dated 1990:May, but its volume is from 1991"
+  expect published("v.1 (9999) annual, dated Dec./Jan.")
+    == "h:2: v.1:no.1 would be dated 9999:Dec./10000:Jan., but its volume is from 9999"
+  expect published("v.1 (1990) annual, dated May, dated June")
+    == "h:2: a line can have only one 'dated' list"
+}

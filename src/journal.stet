@@ -2,8 +2,9 @@
 //
 // Each issue number that a volume was meant to have is a *slot*. A published issue fills one slot,
 // or several if it's combined, and a slot that no issue fills was never published.
-part terms/journal
+part dating, terms/journal
 
+import ./calendar { CoverDate }
 import ./citation { Citation, Point }
 import ./mistake { Mistake }
 import ./numbering { Label, Series, Span }
@@ -33,6 +34,7 @@ pub type Journal {
   pub readonly volumes: List<Volume> = [],
   issues: List<Stretch> = [],    // The slots of each published issue.
   canceled: List<Stretch> = [],  // The slots of each combined issue that never came out.
+  dates: List<CoverDate?> = [],  // Each slot's date, as far as the last slot that has one.
 }
   claim @volumes.size <= max_count and slot_count(@volumes) <= max_count
 
@@ -305,12 +307,15 @@ pub fn Journal.cover(self, issue: Size) -> Point {
   slots = @issues[issue]
   first = @volume_at(slots.start)
   last = @volume_at(slots.end - 1)
+  date = @date_of(slots)
   prove @has_label(first.label_at(slots.start), Stretch { ..slots, end: slots.start + 1 })
   prove @has_label(last.label_at(slots.end - 1), Stretch { ..slots, start: slots.end - 1 })
   Point {
     first: first.label_at(slots.start),
     last: last.label_at(slots.end - 1),
     years: years_between(first, last),
+    opening_date: date,
+    closing_date: date,
   }
 }
 

@@ -1,4 +1,5 @@
 // A library's house style, and how a list of ranges is worded in it.
+import ./calendar { CoverDate }
 import ./citation { Citation, Point }
 import ./mistake { Mistake }
 import ./numbering { Label, Series, Span }
@@ -9,7 +10,12 @@ pub table Wording | volume: Str | volumes: Str | issue: Str | issues: Str | to: 
   prose           | "volume "   | "volumes "   | "issue "   | "issues "   | " to "  | ", "
 }
 
-pub data Style { wording: Wording, lists_lacking: Bool = false, shows_years: Bool = false }
+pub data Style {
+  wording: Wording,
+  lists_lacking: Bool = false,
+  shows_years: Bool = false,
+  shows_dates: Bool = false,
+}
 
 // Reads a style such as "prose, lacking, years".
 pub fn parse(text: Str) -> Style {
@@ -40,12 +46,19 @@ fn Style.list(self, ranges: [Citation]) -> Text {
 
 fn Style.annotated(self, range: Citation) -> Text {
   var text = @wording.range(range.from, range.to)
-  if @shows_years and range.from.years is some(first) and range.to.years is some(last) {
+  if @chronology(range.from.years, range.from.opening_date) is some(first)
+      and @chronology(range.to.years, range.to.closing_date) is some(last) {
     text += if first == last { " ({first})" } else { " ({first}-{last})" }
   }
 
   for note in range.notes { text += " [{note}]" }
   text
+}
+
+// Returns what the parentheses show for one end of a range.
+fn Style.chronology(self, years: Span?, date: CoverDate?) -> Text? {
+  if @shows_dates and date is some(known) { return "{known}" }
+  if @shows_years { "{try years}" } else { none }
 }
 
 fn Wording.series_prefix(self, series: Series) -> Text {

@@ -1,6 +1,7 @@
 // Splits a statement into tokens. Every library's spelling of a word gives the same kind of token,
 // so one grammar reads all the styles.
 import scan
+import ./calendar { Period, period_named }
 import ./mistake { Mistake }
 
 pub table Kind | description: Str {
@@ -13,6 +14,7 @@ pub table Kind | description: Str {
   of           | "the word 'of'"
   to           | "a hyphen"
   lacking      | "the word 'lacking'"
+  period       | "a month or a season"
   slash        | "a slash"
   colon        | "a colon"
   comma        | "a comma"
@@ -90,7 +92,9 @@ fn skip_word_or_mark(edit scanner: scan.Scanner) -> Kind {
   is_word = not scanner.eat_while(letters).is_empty()
   if not is_word { _ = scanner.next() }
   spelling = scanner.text_since(start)
-  kind = kind_of(spelling.lower_ascii())
+  lower = spelling.lower_ascii()
+  kind = kind_of(lower)
+    else period_named(lower).map(_ => Kind.period)
     else fail Mistake("can't understand '{spelling}' (a note goes in square brackets)")
   if is_word { _ = scanner.eat(".") }
   kind
@@ -114,6 +118,10 @@ pub fn Tokens.demand(edit self, kind: Kind) -> Text {
 }
 
 pub fn Tokens.number(edit self) -> Size { parse_number(@demand(:number)) }
+
+pub fn Tokens.period(edit self) -> Period {
+  period_named(@demand(:period).trim_suffix(".").lower_ascii()) else panic("the token is a name")
+}
 
 pub fn Tokens.expected(self, kind: Kind) -> Mistake {
   token = @all.get(@next) else return Mistake("expected {kind.description}, but the line ends")
