@@ -36,6 +36,8 @@ pub data Date { year: u16, period: Period }
 // One date, or a double one such as 1997:July/Aug.
 pub data CoverDate { first: Date, last: Date }
 
+pub fn CoverDate.has(self, date: Date) -> Bool { date == @first or date == @last }
+
 pub CoverDate is Shown {
   fn text(self) -> Text {
     start = "{@first.year}:{@first.period.short}"

@@ -2,12 +2,13 @@
 //
 //   statement = "none" | range { ("," | ";") ["lacking"] range }
 //   range     = point ["-" point] { note }
-//   point     = label ["/" label] [years]
+//   point     = label ["/" label] [parentheses]
 //   label     = [series] ("v.7" | "v.7:no.3" | "no.3 of v.7") | "no.3" | "3"
 import ./calendar { CoverDate }
+import ./chronology { Time }
 import ./mistake { Mistake }
 import ./numbering { Label, Series, Span }
-import ./tokens { Tokens, parse_number }
+import ./tokens { Tokens }
 
 // One end of a range. `first` and `last` differ only for a combined issue.
 pub data Point {
@@ -54,29 +55,39 @@ fn Parser.statement(edit self) -> List<Citation> {
 
 fn Parser.range(edit self, is_lacking: Bool) -> Citation {
   var from = @point(), to = from
-  var early_dates = List<Span>(), dates = @dates()
+  var early_times = List<Time>(), times = @times()
   if @tokens.eat(:to) {
     if @tokens.peek() is :end | :comma | :semicolon | :note | :lacking | :years {
       fail Mistake("the range from {from.first} is open, so it doesn't say which issues it holds")
     }
 
     to = @point()
-    early_dates = replace(edit dates, @dates())
+    early_times = replace(edit times, @times())
   }
 
-  // The years after a range are for both its ends, unless the first end has its own.
-  from.years = covering(early_dates) else dates.first()
-  to.years = if early_dates.is_empty() { dates.last() } else { covering(dates) }
+  // The parentheses after a range are for both its ends, unless the first end has its own.
+  from.set_times(if early_times.is_empty() { times.first_items(1) } else { early_times }, :from)
+  to.set_times(if early_times.is_empty() { times.last_items(1) } else { times }, :to)
 
   var notes = List<Text>()
   while @tokens.peek() == :note { notes.push(@tokens.demand(:note)) }
   Citation { from, to, notes, is_lacking }
 }
 
-fn covering(dates: [Span]) -> Span? {
+type Side = from | to
+
+// One date is for the range's own end. Two are for both ends of this point, as in
+// "v.7 (1996:Jan.-Dec.)-v.9".
+fn Point.set_times(edit self, times: [Time], side: Side) {
+  @years = covering(times.filter_map(time => time.as_years()))
+  if side == :from or times.size == 2 { @opening_date = times.first()?.as_date() }
+  if side == :to or times.size == 2 { @closing_date = times.last()?.as_date() }
+}
+
+fn covering(years: [Span]) -> Span? {
   Span {
-    first: try dates.map(date => date.first).min(),
-    last: try dates.map(date => date.last).max(),
+    first: try years.map(each => each.first).min(),
+    last: try years.map(each => each.last).max(),
   }
 }
 
@@ -172,33 +183,7 @@ fn Parser.issue_in(edit self, volume: Span) -> Label {
   Label { series: @series, volume, number }
 }
 
-// Reads the one or two dates of "(1990)", "(1990-95)" or "(1990/91-1995/96)", if that comes next.
-fn Parser.dates(edit self) -> List<Span> {
-  if @tokens.peek() != :years { return [] }
-  text = @tokens.demand(:years)
-  parse_dates(text.replace("–", "-").replace(" to ", "-"))
-    else fail Mistake("can't read '({text})' as years (a note goes in square brackets)")
-}
-
-fn parse_dates(text: Str) -> List<Span>? {
-  (start, end) = text.cut('-')
-  first = try parse_date(start, after: none)
-  if end is some(rest) { [first, try parse_date(rest, after: first.first)] } else { [first] }
-}
-
-fn parse_date(text: Str, after: Size?) -> Span? {
-  (start, end) = text.cut('/')
-  first = try parse_year(start.trim(), after)
-  last = if end is some(rest) { try parse_year(rest.trim(), after: first) } else { first }
-  if first <= last { Span { first, last } } else { none }
-}
-
-type Year = Int where 1000 <= it <= 9999
-
-// A year that follows another may leave out its century.
-fn parse_year(digits: Str, after: Size?) -> Year? {
-  year = parse_number(digits) catch _ { return none }
-  if digits.size != 2 { return Year.of(year) }
-  earlier = try after
-  Year.of(earlier + (year - earlier).floor_mod(100))
+// Reads what's in parentheses, if they come next.
+fn Parser.times(edit self) -> List<Time> {
+  if @tokens.peek() == :years { chronology.parse(@tokens.demand(:years)) } else { [] }
 }

@@ -55,6 +55,7 @@ test "what could be read in two ways is refused" {
   expect complaint("v.1-7:no.2") == "expected a comma or the end of the line, but found ':no.2'"
   expect complaint("v.7:no.1-9 lacking 3") == "expected a volume, such as v.7, but found '3'"
   expect complaint("v.7:no.1, 5 of v.8") == "write 'issue' before '5 of volume 8'"
-  expect complaint("v.1 (torn)") == "can't read '(torn)' as years (a note goes in square brackets)"
+  expect complaint("v.1 (torn)")
+    == "can't read '(torn)' as years or dates (a note goes in square brackets)"
   expect complaint("") == "expected a volume, such as v.7, but the line ends"
 }

@@ -61,9 +61,11 @@ fn read_event(edit journal: Journal, text: Str) {
 
       journal.combine(range.from.first, range.to.last)
       check_years(journal, range)
+      check_dates(journal, range)
     }
   } else if text.strip_suffix(" unpublished") is some(issues) {
     for range in plain_ranges(issues) {
+      check_dates(journal, range)  // A whole volume has no dates once it's unpublished.
       unpublish(edit journal, range)
       check_years(journal, range)
     }
@@ -77,6 +79,11 @@ fn read_event(edit journal: Journal, text: Str) {
 fn check_years(journal: Journal, range: Citation) {
   journal.check_years(range.from)
   journal.check_years(range.to)
+}
+
+fn check_dates(journal: Journal, range: Citation) {
+  journal.check_dates(range.from)
+  journal.check_dates(range.to)
 }
 
 fn plain_ranges(text: Str) -> List<Citation> {
@@ -163,6 +170,12 @@ fn add_volumes(edit journal: Journal, range: Citation, pattern: Pattern) {
   (first, last) = (range.from.first, range.to.last)
   if range.from.last != first or range.to.first != last {
     fail Mistake("write a double volume as v.6/7")
+  }
+
+  if [range.from, range.to].any(
+    end => end.opening_date is not none or end.closing_date is not none
+  ) {
+    fail Mistake("a line of volumes has years in its parentheses, and its dates after 'dated'")
   }
 
   is_one_volume = first == last

@@ -221,3 +221,17 @@ test "a date outside its volume's years is refused, and so is a second list" {
   expect published("v.1 (1990) annual, dated May, dated June")
     == "h:2: a line can have only one 'dated' list"
 }
+
+test "an exception's dates have to be right, and a line of volumes has only years" {
+  volumes = "v.1-2 (1990-1991) semiannual, dated May Nov."
+  expect dates("{volumes}\nv.1:no.1/2 (May/Nov. 1990) combined\nv.2 (1991:May-Nov.) unpublished")
+    == "1990:May/Nov."
+  expect published("{volumes}\nv.1:no.1 (Nov. 1990) unpublished")
+    == "h:3: v.1:no.1 is dated 1990:May, not 1990:Nov."
+  expect published("{volumes}\nv.1:no.1/2 (May/June 1990) combined")
+    == "h:3: v.1:no.1 is dated 1990:May/Nov., not 1990:May/June"
+  for range in ["v.1-2 (1990-May 1991)", "v.1 (May 1990)", "v.1 (1990-June 1990)-v.2 (1991)"] {
+    expect published("{range} annual, dated May")
+      == "h:2: a line of volumes has years in its parentheses, and its dates after 'dated'"
+  }
+}

@@ -4,7 +4,7 @@
 // or several if it's combined, and a slot that no issue fills was never published.
 part dating, terms/journal
 
-import ./calendar { CoverDate }
+import ./calendar { CoverDate, Date }
 import ./citation { Citation, Point }
 import ./mistake { Mistake }
 import ./numbering { Label, Series, Span }
@@ -237,9 +237,10 @@ pub fn Journal.check_years(self, point: Point) {
   }
 }
 
-// So does a slash that the history doesn't have.
+// So does a date or a slash that the history doesn't have.
 fn Journal.check_point(self, point: Point) {
   @check_years(point)
+  @check_dates(point)
   if point.first == point.last { return }
   slots = @slots_between(point.first, point.last)
   is_combined = (@issues.get(@issues_in(slots).start) is some(issue) and issue.includes(slots))

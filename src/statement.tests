@@ -213,3 +213,55 @@ test "a history with any one slip is refused, or else its issues can be written"
     }
   }
 }
+
+// The sample's issues, with dates:
+//   v.1 Jan. May Sept. 1990 | v.2 Jan. May/Sept. 1991 | v.3 May Sept./ 1992 | v.4 /Jan. May Sept. 1993
+//   n.s. v.1 undated | v.3/4 fall/winter 2001, spring/summer 2002 | v.5 Jan./Mar. 2003
+const dated_history = sample_history
+  .replace("3 issues", "3 issues, dated Jan. May Sept.")
+  .replace("02) semiannual", "02) semiannual, dated fall/winter spring/summer")
+  .replace("so far", "so far, dated Jan./Mar.")
+
+fn journal_of(text: Str) -> Journal {
+  histories = history.parse([Source { name: "history", text }])
+  histories.journal("J")
+}
+
+// Returns what a statement means, by numbers alone, or else the mistake in it.
+fn by_number(text: Str, published: Str = dated_history) -> Text {
+  journal = journal_of(published)
+  held = expand(text, journal) catch e { return e.message }
+  compress(held, journal, Style { wording: :compact })
+}
+
+test "a date in parentheses may be any that the issue at its end has" {
+  expect by_number("v.1:no.2(1990:May)-v.2:no.1(1991:Jan.)") == "v.1:no.2-v.2:no.1"
+  expect by_number("v.1:no.2-3 (May-Sept. 1990)") == "v.1:no.2-3"
+  expect by_number("v.2:no.2 (Sept. 1991), v.2:no.2/3 (1991:May/Sept.)") == "v.2:no.2/3"
+  expect by_number("v.3:no.3 (1993:Jan.)") == "v.3:no.3/v.4:no.1"
+  expect by_number("v.3:no.1-2 (1992:Jan.-May)") == "v.3:no.2"
+  expect by_number("n.s. v.1-v.3:no.1 (2000-winter 2001)") == "n.s. v.1-v.3/4:no.1"
+}
+
+test "any other date in parentheses is refused" {
+  expect by_number("v.1:no.2 (1991:May)") == "v.1:no.2 is dated 1990:May, not 1991:May"
+  expect by_number("v.1:no.1-2 (1990:Jan.)") == "v.1:no.2 is dated 1990:May, not 1990:Jan."
+  expect by_number("v.1:no.1-2 (Jan./May 1990)") == "v.1:no.1 is dated 1990:Jan., not 1990:Jan./May"
+  expect by_number("v.3:no.1-2 (1992:May)") == "v.3:no.1 is dated 1992:Jan., not 1992:May"
+  expect by_number("n.s. v.5 (Feb. 2003)") == "n.s. v.5:no.1 is dated 2003:Jan./Mar., not 2003:Feb."
+  expect by_number("n.s. v.1:no.1 (May 2000)")
+    == "the history doesn't date n.s. v.1:no.1, so it isn't 2000:May"
+}
+
+test "a whole volume's dates are those of its first and last published issues" {
+  expect by_number("v.3 (1992:May-1993:Jan.), v.4 (1992:Sept.-1993:Sept.)") == "v.3-4"
+  expect by_number("v.1 (1990:Jan.)-v.2 (1991:Sept.)") == "v.1-2"
+  expect by_number("v.1 (1990:Jan.-Sept.)-v.2 (1991:Jan.-Sept.)") == "v.1-2"
+  expect by_number("v.3 (1992:Jan.-Sept.)") == "v.3:no.2 is dated 1992:May, not 1992:Jan."
+  expect by_number("v.1 (1990:Jan.)") == "v.1:no.3 is dated 1990:Sept., not 1990:Jan."
+  expect by_number("v.1 (1990:Jan.-May)-v.2") == "v.1:no.3 is dated 1990:Sept., not 1990:May"
+  expect by_number("v.1 (1990)-v.4 (1993:May-Sept.)")
+    == "v.3:no.3 is dated 1992:Sept./1993:Jan., not 1993:May"
+  expect by_number("v.1-2 (1990-Sept. 1991)", "{dated_history}\nv.2 unpublished")
+    == "v.2 was never published, so it has no dates"
+}
