@@ -381,6 +381,43 @@ test "a suspension can't begin halfway through a combined issue" with scenarios 
   })
 }
 
+const dated_estuary = """
+  v.1-6 (1990-1995) quarterly, dated spring summer fall winter
+  v.7-12 (1996-2001) monthly, combining 7/8, dated Jan.-Dec.
+  v.4:no.3 unpublished
+  v.10:no.12/v.11:no.1 combined
+  n.s. v.1-2 (2002/03-2003/04) 10 issues, dated Sept.-June
+  n.s. v.3 (2005) 2 issues so far, dated Jan./Feb. Mar./Apr.
+  """
+
+// Checks that these arrivals get just this mistake, and change nothing.
+fn check_refusal(published: Str, arrivals: Str, reason: Str) {
+  with_tool(() => {
+    before = "library MAR\nstyle compact, dates\nJES: v.1:no.1\n"
+    write_file("h", "journal JES\n{published}\n")
+    write_file("mar", before)
+    expect run_apply(arrivals, operands: "mar")
+      == CommandResult { exit_code: 1, stderr: "{reason}\n" }
+    expect read_file("mar") == before
+  })
+}
+
+test "an arrival whose date is another issue's is refused" with scenarios {
+  check_refusal(
+    dated_estuary,
+    "MAR JES: v.8 (1997:Jan.-Dec.)\nMAR JES: v.7:no.3 (1996:Apr.)\n",
+    "in:2: v.7:no.3 is dated 1996:Mar., not 1996:Apr.",
+  )
+}
+
+test "a history whose dates overrun a volume's year is refused" with scenarios {
+  check_refusal(
+    "v.1 (1989) monthly, dated Jan.-Dec.\nv.2-3 (1990-1991) 10 issues, dated Sept.-June",
+    "MAR JES: v.2\n",
+    "h:3: v.2:no.5 would be dated 1991:Jan., but its volume is from 1990",
+  )
+}
+
 test "whatever fails, a file is the old one or the new one" with scenarios {
   with_tool(() => {
     write_file("in", "MAR J: v.7:no.3\nMAR K: v.1")

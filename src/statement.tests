@@ -184,7 +184,7 @@ test "every set of the sample's issues reads back the same, in every style" {
 }
 
 test "an unknown style is refused" {
-  expect style.parse(each("", "terse", "prose, dates")) fails Mistake { .. }
+  expect style.parse(each("", "terse", "prose, months")) fails Mistake { .. }
 }
 
 test "a statement with any one slip is refused, or else can be written again" {
@@ -264,4 +264,38 @@ test "a whole volume's dates are those of its first and last published issues" {
     == "v.3:no.3 is dated 1992:Sept./1993:Jan., not 1993:May"
   expect by_number("v.1-2 (1990-Sept. 1991)", "{dated_history}\nv.2 unpublished")
     == "v.2 was never published, so it has no dates"
+}
+
+fn written_with_dates(picture: Str, house_style: Str) -> Text {
+  compress(pictured(picture), journal_of(dated_history), style.parse(house_style))
+}
+
+test "single and double dates, in each style" {
+  picture = ".#. .# .# .. .. #. ."
+  expect written_with_dates(picture, "compact, dates")
+    == "v.1:no.2 (1990:May),v.2:no.2/3 (1991:May/Sept.),v.3:no.3/v.4:no.1 (1992:Sept./1993:Jan.)"
+      + "; n.s. v.3/4:no.1 (2001:fall/winter)"
+  expect written_with_dates("#.. .# .# .. .. .. .", "abbreviated, dates")
+    == "vol. 1 no. 1 (Jan. 1990), vol. 2 no. 2/3 (May/Sept. 1991), "
+      + "vol. 3 no. 3/vol. 4 no. 1 (Sept. 1992/Jan. 1993)"
+  expect written_with_dates("#.. .# .. .. .. .. .", "prose, dates, years")
+    == "issue 1 of volume 1 (January 1990), issue 2/3 of volume 2 (May/September 1991)"
+  expect written_with_dates(picture, "compact, years") == written(picture, "compact, years")
+}
+
+test "both ends are written in full, and a whole volume or an undated issue shows its years" {
+  expect written_with_dates("##. .# ## ## .# ## #", "compact, dates")
+    == "v.1:no.1-2 (1990:Jan.-1990:May),v.2:no.2/3-v.4 (1991:May/Sept.-1993)"
+      + "; n.s. v.1:no.2-v.5:no.1 (2000-2003:Jan./Mar.)"
+}
+
+test "an issue whose dates run backward, from one line to the next, reads back" {
+  journal = journal_of("""
+    journal J
+    v.1 (1990) semiannual, dated June Dec.
+    v.2 (1989) semiannual, dated spring fall
+    v.1:no.2/v.2:no.1 combined
+    """)
+  expect compress(drawn(".#."), journal, style.parse("abbreviated, dates"))
+    == "vol. 1 no. 2/vol. 2 no. 1 (Dec. 1990/spring 1989)"
 }

@@ -27,7 +27,8 @@ pub fn parse(text: Str) -> Style {
     match option {
       "lacking" => style.lists_lacking = true
       "years" => style.shows_years = true
-      else => fail Mistake("expected 'lacking' or 'years', but found '{option}'")
+      "dates" => style = Style { ..style, shows_years: true, shows_dates: true }
+      else => fail Mistake("expected 'lacking', 'years' or 'dates', but found '{option}'")
     }
   }
 
@@ -57,8 +58,21 @@ fn Style.annotated(self, range: Citation) -> Text {
 
 // Returns what the parentheses show for one end of a range.
 fn Style.chronology(self, years: Span?, date: CoverDate?) -> Text? {
-  if @shows_dates and date is some(known) { return "{known}" }
+  if @shows_dates and date is some(known) { return @wording.date(known) }
   if @shows_years { "{try years}" } else { none }
+}
+
+fn Wording.date(self, date: CoverDate) -> Text {
+  (first, last) = (date.first, date.last)
+  (start, end) = match self {
+    :compact => return "{date}"
+    :abbreviated => (first.period.short, last.period.short)
+    :prose => (first.period.full, last.period.full)
+  }
+
+  if first == last { return "{start} {first.year}" }
+  if first.year == last.year { return "{start}/{end} {last.year}" }
+  "{start} {first.year}/{end} {last.year}"
 }
 
 fn Wording.series_prefix(self, series: Series) -> Text {
