@@ -54,13 +54,13 @@ fn read_time(edit words: Tokens, edit shared_year: u16?, after: Size?) -> Time {
   :years(Span { first, last })
 }
 
-fn is_at_date(words: Tokens) -> Bool {
+pub fn is_at_date(words: Tokens) -> Bool {
   words.peek() == :period
     or (words.peek() == :number and words.peek(1) == :colon and words.peek(2) == :period)
 }
 
 // `shared_year` is the year that was last written before a colon in this range.
-fn read_cover_date(edit words: Tokens, edit shared_year: u16?) -> CoverDate {
+pub fn read_cover_date(edit words: Tokens, edit shared_year: u16?) -> CoverDate {
   first = read_date(edit words, edit shared_year)
   last = if words.eat(:slash) { read_date(edit words, edit shared_year) } else { first }
   CoverDate { first, last }

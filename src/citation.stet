@@ -2,8 +2,10 @@
 //
 //   statement = "none" | range { ("," | ";") ["lacking"] range }
 //   range     = point ["-" point] { note }
-//   point     = label ["/" label] [parentheses]
+//   point     = (label ["/" label] | date ["/" date]) [parentheses]
 //   label     = [series] ("v.7" | "v.7:no.3" | "no.3 of v.7") | "no.3" | "3"
+//
+// chronology.stet has the grammar of dates and parentheses.
 import ./calendar { CoverDate }
 import ./chronology { Time }
 import ./mistake { Mistake }
@@ -27,16 +29,25 @@ type Caption = unknown | volume | issue_of(Span)
 // A series and a caption carry over to what follows, as in "n.s. v.7:no.1-2, 4".
 type Parser { tokens: Tokens, series: Series = :original, caption: Caption = :unknown }
 
-pub fn parse(text: Str) -> List<Citation> {
+// A date that stands in place of a number. If it's all of a range that isn't lacking, it can't mean
+// an unpublished one.
+pub data LoneDate { date: CoverDate, must_be_published: Bool }
+
+// `numbering_of` turns a date into the numbers that could have been written instead, so that no
+// later step can tell which was.
+pub fn parse(text: Str, numbering_of: fn(LoneDate) -> Point fails Mistake) -> List<Citation> {
   if text.trim() == "none" { return [] }
   var parser = Parser { tokens: Tokens(text) }
-  parser.statement()
+  parser.statement(numbering_of)
 }
 
-fn Parser.statement(edit self) -> List<Citation> {
+fn Parser.statement(
+  edit self,
+  numbering_of: fn(LoneDate) -> Point fails Mistake,
+) -> List<Citation> {
   var citations = List<Citation>(), is_lacking = false
   loop {
-    citations.push(@range(is_lacking))
+    citations.push(@range(is_lacking, numbering_of))
     if @tokens.peek() == :end { return citations }
 
     if @tokens.eat(:semicolon) {
@@ -53,17 +64,27 @@ fn Parser.statement(edit self) -> List<Citation> {
   }
 }
 
-fn Parser.range(edit self, is_lacking: Bool) -> Citation {
-  var from = @point(), to = from
+fn Parser.range(
+  edit self,
+  is_lacking: Bool,
+  numbering_of: fn(LoneDate) -> Point fails Mistake,
+) -> Citation {
+  var shared_year: u16? = none
+  start = @end(edit shared_year)
+  var finish = start
   var early_times = List<Time>(), times = @times()
   if @tokens.eat(:to) {
     if @tokens.peek() is :end | :comma | :semicolon | :note | :lacking | :years {
-      fail Mistake("the range from {from.first} is open, so it doesn't say which issues it holds")
+      fail Mistake("the range from {start} is open, so it doesn't say which issues it holds")
     }
 
-    to = @point()
+    finish = @end(edit shared_year)
     early_times = replace(edit times, @times())
   }
+
+  must_be_published = start == finish and not is_lacking
+  var from = start.point(must_be_published, numbering_of)
+  var to = if start == finish { from } else { finish.point(must_be_published, numbering_of) }
 
   // The parentheses after a range are for both its ends, unless the first end has its own.
   from.set_times(if early_times.is_empty() { times.first_items(1) } else { early_times }, :from)
@@ -91,9 +112,37 @@ fn covering(years: [Span]) -> Span? {
   }
 }
 
-fn Parser.point(edit self) -> Point {
+// One end of a range, as it's written.
+type End = numbered(Point) | dated(CoverDate)
+
+End is Shown {
+  fn text(self) -> Text {
+    match self {
+      :numbered(point) => "{point.first}"
+      :dated(date) => "{date}"
+    }
+  }
+}
+
+fn End.point(
+  self,
+  must_be_published: Bool,
+  numbering_of: fn(LoneDate) -> Point fails Mistake,
+) -> Point {
+  match self {
+    :numbered(point) => point
+    :dated(date) => numbering_of(LoneDate { date, must_be_published })
+  }
+}
+
+fn Parser.end(edit self, edit shared_year: u16?) -> End {
+  if chronology.is_at_date(@tokens) {
+    @caption = :unknown
+    return :dated(chronology.read_cover_date(edit @tokens, edit shared_year))
+  }
+
   first = @label()
-  Point { first, last: if @tokens.eat(:slash) { @label() } else { first } }
+  :numbered(Point { first, last: if @tokens.eat(:slash) { @label() } else { first } })
 }
 
 fn Parser.label(edit self) -> Label {

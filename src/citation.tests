@@ -10,7 +10,11 @@ fn Citation.spelled(self) -> Text {
 }
 
 // Spells out all that a statement leaves implied.
-fn spelled(text: Str) -> Text { parse(text).map(citation => citation.spelled()).join(" ") }
+fn spelled(text: Str) -> Text {
+  parse(text, lone => fail Mistake("no issue is dated {lone.date}"))
+    .map(citation => citation.spelled())
+    .join(" ")
+}
 
 fn complaint(text: Str) -> Text {
   spelled(text) catch e { e.message }

@@ -54,6 +54,44 @@ fn Journal.unit_at_end(self, label: Label, is_closing: Bool) -> Stretch {
   @issues[if is_closing { found.end - 1 } else { found.start }]
 }
 
+// Returns the numbering of the issue, or unpublished number, that has a date.
+pub fn Journal.numbering_of(self, lone: LoneDate) -> Point {
+  slots = @unit_dated(lone)
+  (some(first), some(last)) = (
+    @slot_dated(slots, lone.date.first),
+    @slot_dated(slots, lone.date.last),
+  ) else panic("these numbers have the date")
+  Point { first: @label_of(first), last: @label_of(last) }
+}
+
+// An issue doesn't win over an unpublished number where either could be meant. If it did, dating
+// one more line of a history could change a statement's issues.
+fn Journal.unit_dated(self, lone: LoneDate) -> Stretch {
+  units = @units_dated(lone.date)
+  published = units.filter(slots => @issues_in(slots).length() > 0)
+  meant = if lone.must_be_published and not published.is_empty() { published } else { units }
+  found = meant.first() else fail Mistake("the history has no issue dated {lone.date}")
+  if meant.first_where(slots => slots != found) is some(other) {
+    fail Mistake(
+      "{lone.date} could be {@label_of(found.start)} or {@label_of(other.start)}, so give its number"
+    )
+  }
+
+  found
+}
+
+// Returns the slots of each issue or unpublished number that has the date, perhaps more than once.
+fn Journal.units_dated(self, date: CoverDate) -> List<Stretch> {
+  var units = List<Stretch>()
+  for slot, entry in @dates {
+    if entry is some(own) and own.has(date.first) and @has_date(@unit_at(slot), date) {
+      units.push(@unit_at(slot))
+    }
+  }
+
+  units
+}
+
 // Returns the slots that share their dates with this one: those of its issue, even if that was
 // canceled, or else just an unpublished number's own.
 fn Journal.unit_at(self, slot: Size) -> Stretch {

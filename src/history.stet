@@ -87,7 +87,10 @@ fn check_dates(journal: Journal, range: Citation) {
 }
 
 fn plain_ranges(text: Str) -> List<Citation> {
-  ranges = citation.parse(text)
+  ranges = citation.parse(text, lone => {
+    fail Mistake("a history names an issue by its number, and not as {lone.date}")
+  })
+
   if ranges.any(range => range.is_lacking or not range.notes.is_empty()) {
     fail Mistake("a history can't have notes or 'lacking'")
   }

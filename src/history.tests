@@ -137,7 +137,9 @@ test "a line of volumes that's accepted agrees with its own years" {
   (count, last) = (each(1..=12), each(1990..=1996))
   range = "v.1-{count} ({year_text(1990, each(false, true))}-{year_text(last, each(false, true))})"
   histories = parse([Source { name: "h", text: "journal J\n{range} 1 issue" }]) catch _ { return }
-  expect histories.journal("J").locate(citation.parse(range)[0]).length() == count
+  journal = histories.journal("J")
+  expect journal.locate(citation.parse(range, lone => journal.numbering_of(lone))[0]).length()
+    == count
 }
 
 test "the same number of volumes in every year is accepted, whether or not years are split" {
@@ -234,4 +236,9 @@ test "an exception's dates have to be right, and a line of volumes has only year
     expect published("{range} annual, dated May")
       == "h:2: a line of volumes has years in its parentheses, and its dates after 'dated'"
   }
+}
+
+test "a date can't stand alone in a history" {
+  expect published("v.1 (1990) semiannual, dated May Nov.\nMay 1990 unpublished")
+    == "h:3: a history names an issue by its number, and not as 1990:May"
 }

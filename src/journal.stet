@@ -5,7 +5,7 @@
 part dating, terms/journal
 
 import ./calendar { CoverDate, Date }
-import ./citation { Citation, Point }
+import ./citation { Citation, LoneDate, Point }
 import ./mistake { Mistake }
 import ./numbering { Label, Series, Span }
 import ./outline { Stretch }

@@ -20,7 +20,11 @@ fn sample() -> Journal {
 }
 
 fn located(text: Str) -> Text {
-  found = sample().locate(citation.parse(text)[0]) catch e { return e.message }
+  journal = sample()
+  found = journal.locate(citation.parse(text, lone => journal.numbering_of(lone))[0]) catch e {
+    return e.message
+  }
+
   "{found.start}..{found.end}"
 }
 

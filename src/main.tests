@@ -390,6 +390,88 @@ const dated_estuary = """
   n.s. v.3 (2005) 2 issues so far, dated Jan./Feb. Mar./Apr.
   """
 
+test "issues are checked in by their cover dates" with scenarios {
+  check_rewrite(
+    "compact, dates",
+    before: "v.1:no.1(1990:spring)-v.7:no.2(1996:Feb.)",
+    after: "v.1-v.7:no.3 (1990-1996:Mar.),v.7:no.5-7/8 (1996:May-1996:July/Aug.)",
+    arrives: "Mar. 1996\nMAR ALM: May-July 1996",
+    published: dated_estuary,
+  )
+}
+
+test "issues are withdrawn by their cover dates" with scenarios {
+  check_rewrite(
+    "prose, lacking, dates",
+    before: "volumes 1 to 12 [annex]",
+    after: "volumes 1 to 12 (1990-2001) [annex], lacking "
+      + "issues 2 to 4 of volume 4 (summer 1993-winter 1993), "
+      + "issue 12 of volume 10/issue 1 of volume 11 (December 1999/January 2000)",
+    withdrawn: "summer 1993-winter 1993\nMAR ALM: january 2000",
+    published: dated_estuary,
+    warnings: "out:2: warning: shared with a volume that's kept: "
+      + "v.10:no.12/v.11:no.1 (1999:Dec./2000:Jan.)\n",
+  )
+}
+
+test "a cover date finds its issue in any series" with scenarios {
+  check_rewrite(
+    "abbreviated, dates",
+    before: "vol. 12",
+    after: "vol. 1 (1990), vol. 12 (2001); new ser. "
+      + "vol. 1 nos. 3-6 (Nov. 2002-Feb. 2003) [torn], vol. 3 no. 1 (Jan./Feb. 2005)",
+    arrives: "Nov. 2002-Feb. 2003 [torn], Feb 2005, v.1",
+    published: dated_estuary,
+  )
+}
+
+test "a style without 'dates' reads them, but writes years" with scenarios {
+  check_rewrite(
+    "compact, years",
+    before: "v.1-12, lacking fall 1993, Mar. 1996",
+    after: "v.1-v.7:no.2 (1990-1996),v.7:no.4-v.12 (1996-2001); n.s. v.1:no.5 (2002/2003)",
+    arrives: "n.s. v.1:no.5 (Jan. 2003)",
+    published: dated_estuary,
+  )
+}
+
+test "expand shows each dated issue's date" with scenarios {
+  with_tool(() => {
+    write_file(
+      "h",
+      """
+        journal JES
+        v.1 (1990) quarterly, dated winter spring summer fall
+        v.2 (1991/92) quarterly, dated fall winter spring summer
+        v.3-4 (1993) 2 issues, dated Jan. Apr. July Oct.
+        v.5 (1994) annual
+        """,
+    )
+    write_file(
+      "mar",
+      "library MAR\nstyle compact\nJES: v.1-5, lacking Autumn 1990, 1993:Apr.-July\n",
+    )
+    rows = [
+      "v.1:no.1 (1990:winter)\theld",
+      "v.1:no.2 (1990:spring)\theld",
+      "v.1:no.3 (1990:summer)\theld",
+      "v.1:no.4 (1990:fall)\tlacking",
+      "v.2:no.1 (1991:fall)\theld",
+      "v.2:no.2 (1991:winter)\theld",
+      "v.2:no.3 (1992:spring)\theld",
+      "v.2:no.4 (1992:summer)\theld",
+      "v.3:no.1 (1993:Jan.)\theld",
+      "v.3:no.2 (1993:Apr.)\tlacking",
+      "v.4:no.1 (1993:July)\tlacking",
+      "v.4:no.2 (1993:Oct.)\theld",
+      "v.5:no.1 (1994)\theld",
+    ]
+
+    expect run_command("expand --history h mar")
+      == CommandResult { stdout: rows.map(row => "MAR\tJES\t{row}\n").join("") }
+  })
+}
+
 // Checks that these arrivals get just this mistake, and change nothing.
 fn check_refusal(published: Str, arrivals: Str, reason: Str) {
   with_tool(() => {
@@ -407,6 +489,14 @@ test "an arrival whose date is another issue's is refused" with scenarios {
     dated_estuary,
     "MAR JES: v.8 (1997:Jan.-Dec.)\nMAR JES: v.7:no.3 (1996:Apr.)\n",
     "in:2: v.7:no.3 is dated 1996:Mar., not 1996:Apr.",
+  )
+}
+
+test "an arrival whose date two issues have is refused" with scenarios {
+  check_refusal(
+    "v.1 (1990) monthly, dated Jan.-Dec.\nn.s. v.1 (1990/91) monthly, dated Dec.-Nov.",
+    "MAR JES: Nov. 1990\nMAR JES: Dec. 1990\n",
+    "in:2: 1990:Dec. could be v.1:no.12 or n.s. v.1:no.1, so give its number",
   )
 }
 

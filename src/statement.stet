@@ -6,22 +6,27 @@ import ./outline { Outline, Run, Stretch, covers, gives_note, has_note }
 import ./shelf { Shelf }
 import ./style { Style }
 
+fn parse(text: Str, journal: Journal) -> List<Citation> {
+  citation.parse(text, lone => journal.numbering_of(lone))
+}
+
 // Claims read a statement through this, since a proof takes it as none if the parser doesn't
 // return.
-fn ranges_of(text: Str) -> List<Citation>? {
-  citation.parse(text) catch _ { none }
+fn ranges_of(text: Str, journal: Journal) -> List<Citation>? {
+  parse(text, journal) catch _ { none }
 }
 
 // A statement that can't be read names no issues, and mustn't be taken for one that says "none".
 pub spec fn is_readable(text: Str, journal: Journal) -> Bool {
   opaque
-  ranges_of(text) is some(ranges) and every range in ranges { journal.located(range) is not none }
+  ranges_of(text, journal) is some(ranges)
+    and every range in ranges { journal.located(range) is not none }
 }
 
 // One of the statement's ranges takes the issue in, and none that's lacking does.
 pub spec fn names(text: Str, journal: Journal, issue: Int) -> Bool {
   opaque
-  ranges_of(text) is some(ranges)
+  ranges_of(text, journal) is some(ranges)
     and (any range in ranges { not range.is_lacking and journal.takes_in(range, issue) })
     and not (any range in ranges { range.is_lacking and journal.takes_in(range, issue) })
 }
@@ -30,7 +35,7 @@ pub spec fn names(text: Str, journal: Journal, issue: Int) -> Bool {
 pub spec fn annotates(text: Str, journal: Journal, issue: Int, note: Text) -> Bool {
   opaque
   names(text, journal, issue)
-    and ranges_of(text) is some(ranges)
+    and ranges_of(text, journal) is some(ranges)
     and any range in ranges { journal.takes_in(range, issue) and range.notes.has(note) }
 }
 
@@ -88,7 +93,7 @@ fn resolve(text: Str, journal: Journal) -> Outline {
     }
   }
 
-  ranges = citation.parse(text)
+  ranges = parse(text, journal)
   var listed = Outline {}
   for at, range in ranges {
     invariant every done in ranges[..at] { journal.located(done) is not none }

@@ -299,3 +299,70 @@ test "an issue whose dates run backward, from one line to the next, reads back" 
   expect compress(drawn(".#."), journal, style.parse("abbreviated, dates"))
     == "vol. 1 no. 2/vol. 2 no. 1 (Dec. 1990/spring 1989)"
 }
+
+test "a date may stand in place of a number" {
+  expect by_number("May 1990-Jan. 1991 [a], 1993:Jan.") == "v.1:no.2-v.2:no.1 [a],v.3:no.3/v.4:no.1"
+  expect by_number("1990:Jan.-May, May-Sept. 1993 (1993)") == "v.1:no.1-2,v.4:no.2-3"
+  expect by_number("v.1:no.3-1991:Jan., Sept. 1993-n.s. v.1")
+    == "v.1:no.3-v.2:no.1,v.4:no.3; n.s. v.1"
+  expect by_number("May/Sept. 1991, Sept. 1992/Jan. 1993") == "v.2:no.2/3,v.3:no.3/v.4:no.1"
+  for text in ["Jan. 2003", "Mar. 2003", "2003:Jan./Mar."] {
+    expect by_number(text) == "n.s. v.5:no.1"
+  }
+}
+
+test "every rule applies to a date as it does to its number" {
+  expect by_number("v.1-4, lacking Jan. 1992") == "v.1-4"
+  expect by_number("Jan.-May 1992") == "v.3:no.2"
+  expect by_number("v.1-4, lacking May/Sept. 1991", "{dated_history}\nv.2 unpublished") == "v.1-4"
+  expect by_number("Jan. 1992") == "v.3:no.1 was never published"
+  expect by_number("Sept.-Jan. 1990") == "v.1:no.1 comes before v.1:no.3"
+  expect by_number("v.1, lacking Jan. 1991")
+    == "v.2:no.1 is lacking, but isn't within the ranges before it"
+  expect by_number("v.1-4, lacking v.2; May 1990").starts_with("v.1:no.2 is listed twice")
+  expect by_number("May 1990-").starts_with("the range from 1990:May is open")
+}
+
+test "a date leaves the series in force, and passes on neither a caption nor its year" {
+  expect by_number("Jan. 2003, v.1") == "v.1; n.s. v.5:no.1"
+  expect by_number("n.s. v.3, May 1990, v.1") == "v.1:no.2; n.s. v.1-3/4"
+  for text in ["v.1, May 1990, 3", "v.1:no.1, May 1990-3", "v.1-1990:May, 3"] {
+    expect by_number(text) == "expected a volume, such as v.7, but found '3'"
+  }
+
+  expect by_number("v.2:no.1, May 1990, no.3") == "an issue needs its volume, as in v.7:no.3"
+  expect by_number("1990:Jan., May") == "May needs its year"
+  expect by_number("May 3, 1990") == "3 isn't a year (a date can't have a day)"
+}
+
+test "a date is refused unless one issue has all of it" {
+  for date in ["1990:Feb.", "1990:Jan./May", "2003:Feb.", "2003:Jan./Feb.", "2000:May"] {
+    expect by_number(date) == "the history has no issue dated {date}"
+  }
+
+  expect by_number("v.1-4, lacking Jan./May 1990", "{dated_history}\nv.1 unpublished")
+    == "the history has no issue dated 1990:Jan./May"
+}
+
+test "dating a series that took over in midyear doesn't add its issues to a statement" {
+  ceased = "journal J\nv.1 (1990) monthly, dated Jan.-Dec.\nv.1:no.7-12 unpublished\nn.s. v.1 (1990) 6 issues"
+  expect by_number("Jan.-Dec. 1990", ceased) == "v.1"
+
+  both = "{ceased}, dated July-Dec."
+  expect by_number("Dec. 1990", both) == "n.s. v.1:no.6"
+  for text in ["Jan.-Dec. 1990", "v.1-n.s. v.1, lacking Dec. 1990"] {
+    expect by_number(text, both)
+      == "1990:Dec. could be v.1:no.12 or n.s. v.1:no.6, so give its number"
+  }
+}
+
+test "a statement with dates and any one slip is refused, or else can be written again" {
+  journal = journal_of(dated_history)
+  valid =
+    "1990:May-Sept. [a],v.2(Jan.-May/Sept. 1991),Sept. 1992/Jan. 1993-fall 2001, lacking May 1993"
+  slip = each("", "0", "2", "-", "/", ",", ";", ":", "(", ")", " ", ".", " May ")
+  for at in 0..valid.size {
+    held = expand("{valid[..at]}{slip}{valid[at + 1..]}", journal) catch _ { continue }
+    expect expands_to(compress(held, journal, style.parse("prose, lacking, dates")), journal, held)
+  }
+}
