@@ -1,6 +1,9 @@
+import sim
+import ./model/almanac { Date }
 import ./model/cataloger
 import ./model/periodical
-import ./model/wording
+import ./model/wording { Wording }
+import ./shelf { Shelf }
 import ./source { Source }
 
 test "a drawn statement of a drawn journal lists the model's issues" (_run: u64) {
@@ -26,7 +29,7 @@ test "a drawn statement of a drawn journal lists the model's issues" (_run: u64)
 test "a drawn statement is refused if any of its years is wrong" (_run: u64) {
   drawn = periodical.draw("J")
   histories = history.parse([Source { name: "history", text: drawn.history }])
-  text = cataloger.draw(drawn, longest_range: 20, may_have_notes: false).text
+  text = cataloger.draw(drawn, longest_range: 20, may_have_notes: false).undated
   _ = statement.expand(text, histories.journal("J"))
   for at in 0..=text.size - 4 {
     year = text[at..at + 4].parse_digits(10) else continue
@@ -35,6 +38,67 @@ test "a drawn statement is refused if any of its years is wrong" (_run: u64) {
     for wrong in [Int(year) - 6, Int(year) + 6] {
       misdated = "{text[..at]}{wrong}{text[at + 4..]}"
       expect statement.expand(misdated, histories.journal("J")) fails Mistake { .. }
+    }
+  }
+}
+
+fn journal_of(text: Str) -> Journal {
+  histories = history.parse([Source { name: "history", text }])
+  histories.journal("J")
+}
+
+test "dates change nothing that a drawn statement holds, in it or in its history" (_run: u64) {
+  drawn = periodical.draw("J")
+  written = cataloger.draw(drawn, longest_range: 20, may_have_notes: true)
+  held = statement.expand(written.undated, journal_of(drawn.undated_history()))
+  expect statement.expand(written.undated, journal_of(drawn.history)) == held
+  expect statement.expand(written.text, journal_of(drawn.history)) == held
+}
+
+fn meaning(text: Str, journal: Journal) -> Shelf? {
+  statement.expand(text, journal) catch _ { none }
+}
+
+test "a date is accepted for just the numbers of a drawn journal that have it" (_run: u64) {
+  set_time_limit(120s)
+  drawn = periodical.draw("J")
+  journal = journal_of(drawn.history)
+  names = drawn.numbers.map(
+    each => "{each.volume.series.compact}{Wording.compact.end(:issue(each, each))}"
+  )
+  whole_run = "{names[0]}-{names[names.size - 1]}"
+  if drawn.issue_count == 0 { return }
+  for at, number in drawn.numbers {
+    name = if number.volume.series == :original { "o.s. {names[at]}" } else { names[at] }
+    stray = Date {
+      year: number.volume.years.first,
+      name: sim.one_of(almanac.months + almanac.seasons),
+    }
+
+    nearby = drawn.numbers[max(at - 4, 0)..].first_items(9).flat_map(each => each.dates)
+    for date in nearby + [stray] {
+      written = sim.one_of(Wording.all).date(date, date)
+      without = statement.expand("{whole_run}, lacking {name}", journal)
+      expect meaning("{whole_run}, lacking {name} ({written})", journal)
+        == if drawn.dates_of(number).has(date) { without } else { none }
+
+      // Alone, it's refused unless just one issue or unpublished number could be meant.
+      owners = drawn.numbers.filter(each => each.dates.has(date))
+      if owners.is_empty() {
+        expect meaning("{whole_run}, lacking {written}", journal) is none
+      }
+
+      if not owners.has(number) { continue }
+      rivals = owners.filter(each => each.group != number.group)
+      expect meaning("{whole_run}, lacking {written}", journal)
+        == if rivals.is_empty() { without } else { none }
+      if number.issue is none { continue }
+      expect meaning(written, journal)
+        == if rivals.all(each => each.issue is none) {
+          statement.expand(name, journal)
+        } else {
+          none
+        }
     }
   }
 }

@@ -268,6 +268,7 @@ test "a drawn statement that's wrapped before any volume or note is refused ther
   expect mistakes_in("J: {text}", journal.history, withdrawn) == []
   for at in 0..text.size {
     if not ["[", "v.", "vol. "].any(start => text.bytes[at..].starts_with(start)) { continue }
+    if text[..at].ends_with("No") { continue }  // The end of "Nov." isn't a volume.
     rest = text[at..].replace("vol. ", sim.one_of(["vol.", "Vol."]))
     line_break = sim.one_of(["\n", "\r\n\t", "\n\n# More\n  "])
     found = mistakes_in("J: {text[..at]}{line_break}{rest}\nK: v.1", journal.history, withdrawn)

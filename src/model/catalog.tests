@@ -63,7 +63,13 @@ fn draw_list(
 }
 
 fn Catalog.draw_library(edit self, code: Text, journals: [Periodical], own: [Change]) {
-  style = Style { words: sim.one_of(Wording.all), lists_lacking: one_in(2), shows_years: one_in(2) }
+  style = Style {
+    words: sim.one_of(Wording.all),
+    lists_lacking: one_in(2),
+    shows_years: one_in(2),
+    shows_dates: one_in(3),
+  }
+
   statements = Map.of(draw_some(journals), journal => {
     (journal.key, cataloger.draw(journal, longest_range: 40, may_have_notes: true))
   })
@@ -149,6 +155,7 @@ fn draw_file(
     "{sim.one_of(["", "\u{feff}"])}library {code} Médiathèque{newline}style {style.words.name}"
   if style.lists_lacking { head += ", lacking" }
   if style.shows_years { head += ", years" }
+  if style.shows_dates { head += ", dates" }
   var file = LibraryFile { code, before: head, after: head }
   for key, had in statements {
     if one_in(3) { file.keep("{newline}{newline}# {key}: {had.text}") }

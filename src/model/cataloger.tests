@@ -1,12 +1,13 @@
 // Draws a statement as a cataloger might write it, and works out what it means.
 import sim
-import ./periodical { Pair, Periodical, Series, Volume, one_in }
+import ./periodical { Number, Pair, Periodical, Series, Volume, one_in }
 import ./wording { End, Wording }
 
 // Each issue's notes in the order that they were written, or none if it isn't held.
 pub type Held = List<List<Text>?>
 
-pub data Statement { text: Text, held: Held }
+// `undated` has the same ranges as `text`, by their numbers and years alone.
+pub data Statement { text: Text, undated: Text, held: Held }
 
 const possible_notes: List<Text> = ["annex", "torn", "été: v.2; lacking (maps), #3"]
 
@@ -85,7 +86,11 @@ pub fn draw(journal: Periodical, longest_range: Int, may_have_notes: Bool) -> St
     gaps.push(gap)
   }
 
-  Statement { text: draw_words(ranges, gaps), held }
+  Statement {
+    text: draw_words(journal, ranges, gaps, may_have_dates: true),
+    undated: draw_words(journal, ranges, gaps, may_have_dates: false),
+    held,
+  }
 }
 
 pub fn with_notes(had: List<Text>?, more: [Text]) -> List<Text> {
@@ -94,7 +99,7 @@ pub fn with_notes(had: List<Text>?, more: [Text]) -> List<Text> {
   notes
 }
 
-fn draw_words(ranges: [Range], gaps: [Range]) -> Text {
+fn draw_words(journal: Periodical, ranges: [Range], gaps: [Range], may_have_dates: Bool) -> Text {
   if ranges.is_empty() { return "none" }
   words = sim.one_of(Wording.all)
   var text = "", series = Series.original
@@ -103,28 +108,85 @@ fn draw_words(ranges: [Range], gaps: [Range]) -> Text {
       text += if at == ranges.size { ", lacking " } else { ", " }
     }
 
-    text += enter(edit series, range.from.series(), words)
-    dates_each_end = one_in(4)
-    if range.to.series() == series and not dates_each_end {
-      text += words.range(range.from, range.to)
+    text += if may_have_dates and one_in(2) {
+      draw_dated(journal, range, edit series, words)
     } else {
-      text += words.end(range.from)
-      if dates_each_end { text += draw_own_years(range.from) }
-      text += words.to() + enter(edit series, range.to.series(), words) + words.end(range.to)
-    }
-
-    if one_in(3) {
-      text += if dates_each_end {
-        draw_own_years(range.to)
-      } else {
-        wording.years(range.from, range.to)
-      }
+      draw_numbered(range, edit series, words)
     }
 
     for note in range.notes { text += " [{note}]" }
   }
 
   text
+}
+
+fn draw_numbered(range: Range, edit series: Series, words: Wording) -> Text {
+  var text = enter(edit series, range.from.series(), words)
+  dates_each_end = one_in(4)
+  if range.to.series() == series and not dates_each_end {
+    text += words.range(range.from, range.to)
+  } else {
+    text += words.end(range.from)
+    if dates_each_end { text += draw_own_years(range.from) }
+    text += words.to() + enter(edit series, range.to.series(), words) + words.end(range.to)
+  }
+
+  if one_in(3) {
+    text += if dates_each_end {
+      draw_own_years(range.to)
+    } else {
+      wording.years(range.from, range.to)
+    }
+  }
+
+  text
+}
+
+// Either end may be a date alone, or have one in parentheses.
+fn draw_dated(journal: Periodical, range: Range, edit series: Series, words: Wording) -> Text {
+  ends = [range.from, range.to].map(end => {
+    draw_lone_date(journal, end, words)
+      else (enter(edit series, end.series(), words) + words.end(end))
+  })
+
+  opening = draw_time(journal, range.from, numbers_of(journal, range.from).first(), words)
+  closing = draw_time(journal, range.to, numbers_of(journal, range.to).last(), words)
+  text = ends.join(words.to())
+  sim.one_of([
+    text,
+    text + wording.parentheses(opening, closing),
+    "{ends[0]}({opening}){words.to()}{ends[1]}({closing})",
+  ])
+}
+
+fn draw_lone_date(journal: Periodical, end: End, words: Wording) -> Text? {
+  :issue(first, last) = end else return none
+  if first.dates.is_empty() or last.dates.is_empty() or one_in(4) { return none }
+  (one, other) = (sim.one_of(first.dates), sim.one_of(last.dates))
+  is_repeated = journal.numbers.any(each => {
+    each.group != first.group and each.dates.has(one) and journal.dates_of(each).has(other)
+  })
+
+  if is_repeated { none } else { words.date(one, other) }
+}
+
+// A whole volume is dated by its published numbers alone.
+fn numbers_of(journal: Periodical, end: End) -> List<Number> {
+  match end {
+    :issue(first, last) => [first, last]
+    :whole(named) => journal.numbers.filter(each => {
+      each.issue is not none
+        and each.volume.series == named.series
+        and each.volume.number.first <= named.number.first <= each.volume.number.last
+    })
+  }
+}
+
+fn draw_time(journal: Periodical, end: End, number: Number?, words: Wording) -> Text {
+  dates = number.map(each => journal.dates_of(each)) else []
+  if dates.is_empty() or one_in(4) { return "{end.years()}" }
+  at = Sim.below(dates.size)
+  words.date(dates[at], sim.one_of(dates[at..]))
 }
 
 fn draw_own_years(end: End) -> Text { wording.years(end, end).replace("/", sim.one_of(["/", "-"])) }

@@ -3,7 +3,7 @@ import ./cataloger { Held }
 import ./periodical { Periodical, Series, Volume }
 import ./wording { End, Wording }
 
-pub data Style { words: Wording, lists_lacking: Bool, shows_years: Bool }
+pub data Style { words: Wording, lists_lacking: Bool, shows_years: Bool, shows_dates: Bool }
 
 // Neighboring issues that have the same notes, or that are all missing.
 data Block { first: Int, last: Int, notes: List<Text>? }
@@ -63,7 +63,12 @@ fn range(journal: Periodical, block: Block, style: Style) -> Text {
   to = first_whole([closing.1.volume, closing.0.volume], journal, block)
     else wording.cover(journal, block.last)
   var text = style.words.range(from, to)
-  if style.shows_years { text += wording.years(from, to) }
+  if style.shows_dates {
+    text += style.words.dates(journal, from, to)
+  } else if style.shows_years {
+    text += wording.years(from, to)
+  }
+
   for note in block.notes else [] { text += " [{note}]" }
   text
 }

@@ -1,6 +1,7 @@
 // A journal that's drawn at random, with the text of its history. Like the rest of this folder, it
 // follows README.md and shares no code with the program.
 import sim
+import ./almanac { Date, Dating }
 
 pub fn one_in(chances: Size) -> Bool { Sim.below(chances) == chances - 1 }
 
@@ -23,7 +24,7 @@ pub data Volume { series: Series, number: Pair, years: Pair, is_unfinished: Bool
 
 // A number that a volume was meant to have, and which issue it came out in, if any. Numbers that
 // are combined have the same `group`, even if they never came out.
-pub data Number { volume: Volume, number: Int, issue: Int?, group: Int }
+pub data Number { volume: Volume, number: Int, issue: Int?, group: Int, dates: List<Date> }
 
 pub data Periodical { key: Text, history: Text, numbers: List<Number> = [], issue_count: Int = 0 }
 
@@ -31,6 +32,15 @@ pub data Periodical { key: Text, history: Text, numbers: List<Number> = [], issu
 pub fn Periodical.cover(self, issue: Int) -> (Number, Number) {
   own = @numbers.filter(number => number.issue == issue)
   (own[0], own[own.size - 1])
+}
+
+// Returns the dates of this number and of those that it's combined with, in order.
+pub fn Periodical.dates_of(self, number: Number) -> List<Date> {
+  @numbers.filter(each => each.group == number.group).flat_map(each => each.dates)
+}
+
+pub fn Periodical.undated_history(self) -> Text {
+  @history.lines().map(line => line.cut_text(", dated ").0).join("\n")
 }
 
 // Returns the issues that have a number in any of these volumes.
@@ -42,7 +52,14 @@ pub fn Periodical.issues_where(self, is_wanted: fn(Volume) -> Bool) -> List<Int>
 
 // `joined` is a number that came out in one issue with the number before it.
 type Fate = issued | joined | unpublished
-data Planned { volume: Volume, number: Int, fate: Fate, is_suspended: Bool = false }
+
+data Planned {
+  volume: Volume,
+  number: Int,
+  fate: Fate,
+  dates: List<Date>,
+  is_suspended: Bool = false,
+}
 
 pub fn draw(key: Str) -> Periodical {
   var history = "journal {key} A Title\n", plan = List<Planned>()
@@ -59,7 +76,13 @@ pub fn draw(key: Str) -> Periodical {
     if each.fate != :joined { group += 1 }
     if each.fate == :issued and is_published { periodical.issue_count += 1 }
     issue: Int? = if is_published { periodical.issue_count - 1 } else { none }
-    periodical.numbers.push(Number { volume: each.volume, number: each.number, issue, group })
+    periodical.numbers.push(Number {
+      volume: each.volume,
+      number: each.number,
+      issue,
+      group,
+      dates: each.dates,
+    })
   }
 
   periodical
@@ -85,7 +108,9 @@ fn draw_volumes(edit history: Text, edit plan: List<Planned>, is_unfinished: Boo
   (series, start) = draw_start(edit history, plan.last()?.volume)
   is_double = one_in(5)
   count = if is_double or is_unfinished { 1 } else { 1 + Sim.below(3) }
-  year = (plan.last()?.volume.years.last else 1995) + 1
+
+  // A line that starts in the last one's year may repeat its dates.
+  year = (plan.last()?.volume.years.last else 1995) + if one_in(4) { 0 } else { 1 }
   split = if one_in(4) { 1 } else { 0 }
   volumes = List.filled_by(count, at => Volume {
     series,
@@ -109,13 +134,20 @@ fn draw_volumes(edit history: Text, edit plan: List<Planned>, is_unfinished: Boo
   if is_unfinished { history += " so far" }
   if runs_on { history += ", numbered from {number + 1}" }
   if is_combining { history += ", combining 2/3" }
+  dating: Dating? = if one_in(3) { none } else { almanac.draw(size, is_split: split == 1) }
+  if dating is some(drawn) { history += ", dated {drawn.list}" }
   history += "\n"
   for volume in volumes {
     if not runs_on { number = 0 }
-    for _ in 0..size {
+    for at in 0..size {
       number += 1
       fate: Fate = if is_combining and number == 3 { :joined } else { :issued }
-      plan.push(Planned { volume, number, fate })
+      dates = (dating?.numbers[at] else []).map(date => Date {
+        ..date,
+        year: volume.years.first + date.year,
+      })
+
+      plan.push(Planned { volume, number, fate, dates })
     }
   }
 }

@@ -1,4 +1,5 @@
 // How the model words a range, whether it's an input or what the program should write.
+import ./almanac { Date }
 import ./periodical { Number, Pair, Periodical, Series, Volume }
 
 pub type Wording = compact | abbreviated | prose
@@ -20,12 +21,30 @@ fn End.volumes(self) -> (Volume, Volume) {
 
 pub fn End.series(self) -> Series { @volumes().0.series }
 
-fn End.years(self) -> Pair {
+pub fn End.years(self) -> Pair {
   Pair { first: @volumes().0.years.first, last: @volumes().1.years.last }
 }
 
-pub fn years(from: End, to: End) -> Text {
-  if from.years() == to.years() { " ({from.years()})" } else { " ({from.years()}-{to.years()})" }
+pub fn parentheses(from: Str, to: Str) -> Text {
+  if from == to { " ({from})" } else { " ({from}-{to})" }
+}
+
+pub fn years(from: End, to: End) -> Text { parentheses("{from.years()}", "{to.years()}") }
+
+pub fn Wording.dates(self, journal: Periodical, from: End, to: End) -> Text {
+  parentheses(@date_or_years(journal, from), @date_or_years(journal, to))
+}
+
+fn Wording.date_or_years(self, journal: Periodical, end: End) -> Text {
+  dates: List<Date> = if end is :issue(number, _) { journal.dates_of(number) } else { [] }
+  if dates.is_empty() { "{end.years()}" } else { @date(dates[0], dates[dates.size - 1]) }
+}
+
+pub fn Wording.date(self, first: Date, last: Date) -> Text {
+  if first.year != last.year { return "{@date(first, first)}/{@date(last, last)}" }
+  var names = [first, last].map(date => if self == :prose { date.name } else { date.short() })
+  names.dedup()
+  if self == :compact { "{first.year}:{names.join("/")}" } else { "{names.join("/")} {first.year}" }
 }
 
 pub fn Wording.series(self, series: Series) -> Text {
@@ -79,5 +98,5 @@ pub fn Wording.range(self, from: End, to: End) -> Text {
 // How a listing or a warning names an issue.
 pub fn issue_name(journal: Periodical, issue: Int) -> Text {
   end = cover(journal, issue)
-  "{end.series().compact}{Wording.compact.end(end)}{years(end, end)}"
+  "{end.series().compact}{Wording.compact.end(end)}{Wording.compact.dates(journal, end, end)}"
 }
