@@ -19,6 +19,8 @@ fn Journal.date_at(self, slot: Int) -> CoverDate? { try @dates.get(slot) }
 
 // Returns the first and last dates of an issue. It may have undated numbers too, from another line.
 fn Journal.date_of(self, slots: Stretch) -> CoverDate? {
+  claim if result is some(date) { @bears(slots, date) }
+
   var found: CoverDate? = none
   for slot in slots.start..slots.end {
     own = @date_at(slot) else continue
@@ -37,7 +39,8 @@ pub fn Journal.check_dates(self, point: Point) {
 fn Journal.check_date(self, label: Label, date: CoverDate, is_closing: Bool) {
   slots = @unit_at_end(label, is_closing)
   if @has_date(slots, date) { return }
-  name = @label_of(slots.start)
+  which = if is_closing { "last" } else { "first" }
+  name = if label.number is none { "the {which} issue of {label}" } else { "{label}" }
   known = @date_of(slots) else fail Mistake("the history doesn't date {name}, so it isn't {date}")
   fail Mistake("{name} is dated {known}, not {date}")
 }
@@ -95,6 +98,9 @@ fn Journal.units_dated(self, date: CoverDate) -> List<Stretch> {
 // Returns the slots that share their dates with this one: those of its issue, even if that was
 // canceled, or else just an unpublished number's own.
 fn Journal.unit_at(self, slot: Size) -> Stretch {
+  claim result.has(slot)
+  claim every issue in @issues { fills_any(issue, result) == (issue == result) }
+
   own = Stretch { start: slot, end: slot + 1 }
   found = @issues_in(own)
   if found.length() > 0 { return @issues[found.start] }
@@ -102,10 +108,15 @@ fn Journal.unit_at(self, slot: Size) -> Stretch {
 }
 
 fn Journal.has_date(self, slots: Stretch, date: CoverDate) -> Bool {
+  claim result == @bears(slots, date)
+
   @slot_dated(slots, date.first) is not none and @slot_dated(slots, date.last) is not none
 }
 
 fn Journal.slot_dated(self, slots: Stretch, date: Date) -> Size? {
+  claim (result is not none) == any slot in slots.start..slots.end { @gives(slot, date) }
+  claim if result is some(slot) { slots.has(slot) and @gives(slot, date) }
+
   for slot in slots.start..slots.end {
     if @date_at(slot) is some(own) and own.has(date) { return slot }
   }

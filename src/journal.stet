@@ -2,7 +2,7 @@
 //
 // Each issue number that a volume was meant to have is a *slot*. A published issue fills one slot,
 // or several if it's combined, and a slot that no issue fills was never published.
-part dating, terms/journal
+part dating, terms/dating, terms/journal
 
 import ./calendar { CoverDate, Date }
 import ./citation { Citation, LoneDate, Point }

@@ -248,7 +248,8 @@ test "any other date in parentheses is refused" {
   expect by_number("v.1:no.1-2 (1990:Jan.)") == "v.1:no.2 is dated 1990:May, not 1990:Jan."
   expect by_number("v.1:no.1-2 (Jan./May 1990)") == "v.1:no.1 is dated 1990:Jan., not 1990:Jan./May"
   expect by_number("v.3:no.1-2 (1992:May)") == "v.3:no.1 is dated 1992:Jan., not 1992:May"
-  expect by_number("n.s. v.5 (Feb. 2003)") == "n.s. v.5:no.1 is dated 2003:Jan./Mar., not 2003:Feb."
+  expect by_number("n.s. v.5 (Feb. 2003)")
+    == "the first issue of n.s. v.5 is dated 2003:Jan./Mar., not 2003:Feb."
   expect by_number("n.s. v.1:no.1 (May 2000)")
     == "the history doesn't date n.s. v.1:no.1, so it isn't 2000:May"
 }
@@ -257,11 +258,13 @@ test "a whole volume's dates are those of its first and last published issues" {
   expect by_number("v.3 (1992:May-1993:Jan.), v.4 (1992:Sept.-1993:Sept.)") == "v.3-4"
   expect by_number("v.1 (1990:Jan.)-v.2 (1991:Sept.)") == "v.1-2"
   expect by_number("v.1 (1990:Jan.-Sept.)-v.2 (1991:Jan.-Sept.)") == "v.1-2"
-  expect by_number("v.3 (1992:Jan.-Sept.)") == "v.3:no.2 is dated 1992:May, not 1992:Jan."
-  expect by_number("v.1 (1990:Jan.)") == "v.1:no.3 is dated 1990:Sept., not 1990:Jan."
-  expect by_number("v.1 (1990:Jan.-May)-v.2") == "v.1:no.3 is dated 1990:Sept., not 1990:May"
+  expect by_number("v.3 (1992:Jan.-Sept.)")
+    == "the first issue of v.3 is dated 1992:May, not 1992:Jan."
+  expect by_number("v.1 (1990:Jan.)") == "the last issue of v.1 is dated 1990:Sept., not 1990:Jan."
+  expect by_number("v.1 (1990:Jan.-May)-v.2")
+    == "the last issue of v.1 is dated 1990:Sept., not 1990:May"
   expect by_number("v.1 (1990)-v.4 (1993:May-Sept.)")
-    == "v.3:no.3 is dated 1992:Sept./1993:Jan., not 1993:May"
+    == "the first issue of v.4 is dated 1992:Sept./1993:Jan., not 1993:May"
   expect by_number("v.1-2 (1990-Sept. 1991)", "{dated_history}\nv.2 unpublished")
     == "v.2 was never published, so it has no dates"
 }
