@@ -5,6 +5,14 @@ part of journal
 pub fn Journal.add_date(edit self, slot: Size, date: CoverDate) {
   require @dates.size <= slot
 
+  // No issue changes, and no other number's date.
+  claim @volumes == old @volumes and @issues == old @issues and @canceled == old @canceled
+  claim if succeeds {
+    every other: Size {
+      @date_at(other) == if other == slot { date } else { (old self).date_at(other) }
+    }
+  }
+
   volume = @volume_at(slot)
   years = volume.years else panic("a volume that has numbers has years")
   if not years.includes(Span { first: date.first.year, last: date.last.year }) {
@@ -32,11 +40,17 @@ fn Journal.date_of(self, slots: Stretch) -> CoverDate? {
 
 // A date in parentheses has to belong to the issue, or unpublished number, at its end.
 pub fn Journal.check_dates(self, point: Point) {
+  claim if succeeds { @is_rightly_dated(point) }
+
   if point.opening_date is some(date) { @check_date(point.first, date, is_closing: false) }
   if point.closing_date is some(date) { @check_date(point.last, date, is_closing: true) }
 }
 
 fn Journal.check_date(self, label: Label, date: CoverDate, is_closing: Bool) {
+  claim if succeeds {
+    @end_bears(label, date, if is_closing { 1 } else { -1 })
+  }
+
   slots = @unit_at_end(label, is_closing)
   if @has_date(slots, date) { return }
   which = if is_closing { "last" } else { "first" }
@@ -59,6 +73,14 @@ fn Journal.unit_at_end(self, label: Label, is_closing: Bool) -> Stretch {
 
 // Returns the numbering of the issue, or unpublished number, that has a date.
 pub fn Journal.numbering_of(self, lone: LoneDate) -> Point {
+  // Both numbers are in each issue that has the date, and in no other.
+  claim if succeeds {
+    every issue in @issues {
+      @is_under(issue, result.first) == @bears(issue, lone.date)
+        and @is_under(issue, result.last) == @bears(issue, lone.date)
+    }
+  }
+
   slots = @unit_dated(lone)
   (some(first), some(last)) = (
     @slot_dated(slots, lone.date.first),
@@ -70,8 +92,29 @@ pub fn Journal.numbering_of(self, lone: LoneDate) -> Point {
 // An issue doesn't win over an unpublished number where either could be meant. If it did, dating
 // one more line of a history could change a statement's issues.
 fn Journal.unit_dated(self, lone: LoneDate) -> Stretch {
+  claim if succeeds { @bears(result, lone.date) }
+  claim if succeeds {
+    every issue in @issues {
+      @bears(issue, lone.date) == (issue == result)
+        and fills_any(issue, result) == (issue == result)
+    }
+  }
+
+  // An issue can always be received or withdrawn by a date that no other issue has.
+  claim every issue in @issues {
+    if lone.must_be_published
+        and (every other in @issues { @bears(other, lone.date) == (other == issue) }) {
+      succeeds
+    }
+  }
+
   units = @units_dated(lone.date)
   published = units.filter(slots => @issues_in(slots).length() > 0)
+  prove every slots in published { @issues.has(slots) }
+  prove every issue in @issues {
+    if @bears(issue, lone.date) { published.has(issue) }
+  }
+
   meant = if lone.must_be_published and not published.is_empty() { published } else { units }
   found = meant.first() else fail Mistake("the history has no issue dated {lone.date}")
   if meant.first_where(slots => slots != found) is some(other) {
@@ -85,8 +128,24 @@ fn Journal.unit_dated(self, lone: LoneDate) -> Stretch {
 
 // Returns the slots of each issue or unpublished number that has the date, perhaps more than once.
 fn Journal.units_dated(self, date: CoverDate) -> List<Stretch> {
+  claim every slots in result {
+    slots.start < slots.end
+      and @bears(slots, date)
+      and every issue in @issues { fills_any(issue, slots) == (issue == slots) }
+  }
+
+  claim every issue in @issues {
+    if @bears(issue, date) { result.has(issue) }
+  }
+
   var units = List<Stretch>()
   for slot, entry in @dates {
+    invariant every issue in @issues {
+      every done in issue.start..min(issue.end, slot) {
+        if @gives(done, date.first) and @bears(issue, date) { units.has(issue) }
+      }
+    }
+
     if entry is some(own) and own.has(date.first) and @has_date(@unit_at(slot), date) {
       units.push(@unit_at(slot))
     }
@@ -124,4 +183,9 @@ fn Journal.slot_dated(self, slots: Stretch, date: Date) -> Size? {
   none
 }
 
-fn Journal.label_of(self, slot: Size) -> Label { @volume_at(slot).label_at(slot) }
+fn Journal.label_of(self, slot: Size) -> Label {
+  claim @has_label(result, Stretch { start: slot, end: slot + 1 })
+  claim every issue: Stretch { @is_under(issue, result) == issue.has(slot) }
+
+  @volume_at(slot).label_at(slot)
+}

@@ -215,6 +215,10 @@ pub fn Journal.locate(self, range: Citation) -> Stretch {
     }
   }
 
+  claim if succeeds {
+    @is_rightly_dated(range.from) and @is_rightly_dated(range.to)
+  }
+
   claim if @check_point(range.from) succeeds and @check_point(range.to) succeeds {
     every slots: Stretch {
       if @spans(range.from.first, range.to.last, slots) and slots.start < slots.end {
@@ -304,6 +308,8 @@ pub fn Journal.cover(self, issue: Size) -> Point {
   claim result.first.number is not none and result.last.number is not none
   claim @may_cite(result.first) and @may_cite(result.last)
   claim @check_point(result) succeeds
+  claim result.closing_date == result.opening_date
+  claim if result.opening_date is some(date) { @bears(@issues[issue], date) }
 
   slots = @issues[issue]
   first = @volume_at(slots.start)
@@ -368,7 +374,11 @@ pub fn Journal.ends(self, issues: Stretch) -> (Point, Point) {
   claim @may_cite(result.0.first) and @may_cite(result.0.last)
   claim @may_cite(result.1.first) and @may_cite(result.1.last)
 
-  // The range is accepted, with its years, and read as the same issues.
+  // The dates to be written are those of the range's first and last issues.
+  claim if result.0.opening_date is some(date) { @bears(@issues[issues.start], date) }
+  claim if result.1.closing_date is some(date) { @bears(@issues[issues.end - 1], date) }
+
+  // The range is accepted, with its years and dates, and read as the same issues.
   claim @locate(Citation { from: result.0, to: result.1 }) == issues
 
   // An issue that two volumes share may complete either of them.
