@@ -399,7 +399,7 @@ pub fn Journal.ends(self, issues: Stretch) -> (Point, Point) {
     if @are_in(found, slots) { found == issues }
   } by {
     prove fills_any(@issues[found.start], slots)
-    prove fills_any(@issues[found.end - 1], slots)
+    prove fills_any(@issues[found.end - 1], slots)  // So both its ends are among `issues`.
   }
 
   ends
