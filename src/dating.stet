@@ -82,11 +82,11 @@ pub fn Journal.numbering_of(self, lone: LoneDate) -> Point {
   }
 
   slots = @unit_dated(lone)
-  (some(first), some(last)) = (
-    @slot_dated(slots, lone.date.first),
-    @slot_dated(slots, lone.date.last),
+  (some(from), some(to)) = (
+    @slots_dated(slots, lone.date.first),
+    @slots_dated(slots, lone.date.last),
   ) else panic("these numbers have the date")
-  Point { first: @label_of(first), last: @label_of(last) }
+  Point { first: @label_of(from.first), last: @label_of(to.last) }
 }
 
 // An issue doesn't win over an unpublished number where either could be meant. If it did, dating
@@ -169,18 +169,23 @@ fn Journal.unit_at(self, slot: Size) -> Stretch {
 fn Journal.has_date(self, slots: Stretch, date: CoverDate) -> Bool {
   claim result == @bears(slots, date)
 
-  @slot_dated(slots, date.first) is not none and @slot_dated(slots, date.last) is not none
+  @slots_dated(slots, date.first) is not none and @slots_dated(slots, date.last) is not none
 }
 
-fn Journal.slot_dated(self, slots: Stretch, date: Date) -> Size? {
+// Returns the first and last of these slots that have the date. Two lines may both give it.
+fn Journal.slots_dated(self, slots: Stretch, date: Date) -> Span? {
   claim (result is not none) == any slot in slots.start..slots.end { @gives(slot, date) }
-  claim if result is some(slot) { slots.has(slot) and @gives(slot, date) }
+  claim if result is some(own) { slots.has(own.first) and @gives(own.first, date) }
+  claim if result is some(own) { slots.has(own.last) and @gives(own.last, date) }
 
+  var found: Span? = none
   for slot in slots.start..slots.end {
-    if @date_at(slot) is some(own) and own.has(date) { return slot }
+    if @date_at(slot) is some(own) and own.has(date) {
+      found = Span { first: found?.first else slot, last: slot }
+    }
   }
 
-  none
+  found
 }
 
 fn Journal.label_of(self, slot: Size) -> Label {

@@ -347,6 +347,18 @@ test "a date is refused unless one issue has all of it" {
     == "the history has no issue dated 1990:Jan./May"
 }
 
+test "a date that one combined issue has twice takes in both its numbers" {
+  published = """
+    journal J
+    v.1 (1990) semiannual, dated May June
+    v.2 (1990) semiannual, dated June July
+    v.1:no.2/v.2:no.1 combined
+    """
+  for text in ["June 1990", "v.2-June 1990", "June 1990-v.1"] {
+    expect by_number(text, published) == "v.1:no.2/v.2:no.1"
+  }
+}
+
 test "dating a series that took over in midyear doesn't add its issues to a statement" {
   ceased = "journal J\nv.1 (1990) monthly, dated Jan.-Dec.\nv.1:no.7-12 unpublished\nn.s. v.1 (1990) 6 issues"
   expect by_number("Jan.-Dec. 1990", ceased) == "v.1"
