@@ -10,6 +10,8 @@ import ./mistake { Mistake }
 import ./numbering { Span }
 import ./tokens { Tokens, parse_number }
 
+pub type Year = u16 where 1000 <= it <= 9999
+
 // What parentheses say of one end of a range.
 pub type Time = years(Span) | date(CoverDate)
 
@@ -36,7 +38,7 @@ pub fn parse(text: Str) -> List<Time> {
 }
 
 fn read_times(take words: Tokens) -> List<Time> {
-  var shared_year: u16? = none
+  var shared_year: Year? = none
   var times: List<Time> = [read_time(edit words, edit shared_year, after: none)]
   if words.eat(:to) {
     times.push(read_time(edit words, edit shared_year, after: times[0].first_year()))
@@ -46,7 +48,7 @@ fn read_times(take words: Tokens) -> List<Time> {
   times
 }
 
-fn read_time(edit words: Tokens, edit shared_year: u16?, after: Size?) -> Time {
+fn read_time(edit words: Tokens, edit shared_year: Year?, after: Size?) -> Time {
   if is_at_date(words) { return :date(read_cover_date(edit words, edit shared_year)) }
   first = read_year(edit words, after)
   last = if words.eat(:slash) { read_year(edit words, after: first) } else { first }
@@ -60,14 +62,14 @@ pub fn is_at_date(words: Tokens) -> Bool {
 }
 
 // `shared_year` is the year that was last written before a colon in this range.
-pub fn read_cover_date(edit words: Tokens, edit shared_year: u16?) -> CoverDate {
+pub fn read_cover_date(edit words: Tokens, edit shared_year: Year?) -> CoverDate {
   first = read_date(edit words, edit shared_year)
   last = if words.eat(:slash) { read_date(edit words, edit shared_year) } else { first }
   CoverDate { first, last }
 }
 
 // A date's year always has its century, since "June 15" could be a day.
-fn read_date(edit words: Tokens, edit shared_year: u16?) -> Date {
+fn read_date(edit words: Tokens, edit shared_year: Year?) -> Date {
   if words.peek() == :number {
     year = read_year(edit words)
     _ = words.demand(:colon)
@@ -82,25 +84,21 @@ fn read_date(edit words: Tokens, edit shared_year: u16?) -> Date {
 }
 
 // Finds the year at the end of a phrase such as "-July/Aug. 1997", and consumes nothing.
-fn year_ahead(edit words: Tokens) -> u16? {
+fn year_ahead(edit words: Tokens) -> Year? {
   start = words.next
   while words.peek() is :slash | :to and words.peek(1) == :period { words.next += 2 }
-  year: u16? = if words.peek() == :number { read_year(edit words) } else { none }
+  year: Year? = if words.peek() == :number { read_year(edit words) } else { none }
   words.next = start
   year
 }
 
 // A year that follows another may leave out its century.
-fn read_year(edit words: Tokens, after: Size? = none) -> u16 {
+fn read_year(edit words: Tokens, after: Size? = none) -> Year {
   digits = words.demand(:number)
   var year: Int = parse_number(digits)
   if digits.size == 2 and after is some(earlier) {
     year = earlier + (year - earlier).floor_mod(100)
   }
 
-  if not (1000 <= year <= 9999) {
-    fail Mistake("{digits} isn't a year (a date can't have a day)")
-  }
-
-  u16(year)
+  Year.of(year) else fail Mistake("{digits} isn't a year (a date can't have a day)")
 }

@@ -7,7 +7,7 @@
 //
 // chronology.stet has the grammar of dates and parentheses.
 import ./calendar { CoverDate }
-import ./chronology { Time }
+import ./chronology { Time, Year }
 import ./mistake { Mistake }
 import ./numbering { Label, Series, Span }
 import ./tokens { Tokens }
@@ -69,7 +69,7 @@ fn Parser.range(
   is_lacking: Bool,
   numbering_of: fn(LoneDate) -> Point fails Mistake,
 ) -> Citation {
-  var shared_year: u16? = none
+  var shared_year: Year? = none
   start = @end(edit shared_year)
   var finish = start
   var early_times = List<Time>(), times = @times()
@@ -135,7 +135,7 @@ fn End.point(
   }
 }
 
-fn Parser.end(edit self, edit shared_year: u16?) -> End {
+fn Parser.end(edit self, edit shared_year: Year?) -> End {
   if chronology.is_at_date(@tokens) {
     @caption = :unknown
     return :dated(chronology.read_cover_date(edit @tokens, edit shared_year))
