@@ -24,6 +24,18 @@ test "$("$PROGRAM" expand --history history holdings | grep -c 'lacking$')" = 27
 "$PROGRAM" apply --history history --arrivals halves holdings > report
 grep -qx 'DAILY: v.1-150' holdings
 
+# Withdraws by date from a journal that has a million dated numbers.
+awk 'BEGIN {
+  print "journal LONG\nv.1-9000 (1000-9999) monthly, dated Jan.-Dec." > "history"
+  for (s = 2; s <= 10; s++) print "ser." s " v.1-8000 (2000-9999) monthly, dated Jan.-Dec." > "history"
+  print "ser.11 v.1-7000 (3000-9999) quarterly, dated spring summer fall winter" > "history"
+  print "library BIG\nstyle compact, lacking, dates\nLONG: Jan. 1000-winter 9999" > "dated"
+  for (y = 1000; y < 2000; y++) print "BIG LONG: May " y > "withdrawals"
+}'
+
+"$PROGRAM" apply --history history --withdrawals withdrawals dated > report
+test "$("$PROGRAM" expand --history history dated | grep -c ':May).lacking$')" = 1000
+
 # A slip in a count is refused, and doesn't fill the memory.
 for line in 'v.1 (1990) 99999999999 issues' 'v.1-99999999999 (1990) 0 issues'; do
   printf 'journal DAILY\n%s\n' "$line" > history
