@@ -54,10 +54,10 @@ A statement has to be on one line. For each one that a change names, `apply` loo
 that isn't blank or a comment. That line is a mistake if its key, the part before its colon, has no
 history and begins with `[`, or with `v.` or `vol.` and then a digit, in capitals or not. So a
 second line of `v.5:no.1-v.6` is refused. This can't catch them all: one that begins another way,
-such as `,v.5:no.1` or `n.s.v.5:no.1`, is passed over as another journal's, and only the first line
-is revised. `expand` reports every key that has no history.
+such as `,v.5:no.1`, `n.s.v.5:no.1` or `1996:Mar.`, is passed over as another journal's, and only
+the first line is revised. `expand` reports every key that has no history.
 
-The style is `compact`, `abbreviated` or `prose`, and may add `lacking`, `years` or both.
+The style is `compact`, `abbreviated` or `prose`, and may add any of `lacking`, `years` and `dates`.
 
 | Style | Writes |
 |-|-|
@@ -65,6 +65,13 @@ The style is `compact`, `abbreviated` or `prose`, and may add `lacking`, `years`
 | `compact, lacking, years` | `v.1-12 (1990-2001), lacking v.7:no.3 (1996)` |
 | `abbreviated, lacking` | `vols. 1-12, lacking vol. 7 no. 3` |
 | `prose, lacking` | `volumes 1 to 12, lacking issue 3 of volume 7` |
+| `compact, dates` | `v.1-v.7:no.3 (1990-1996:Mar.),v.7:no.5-7/8 (1996:May-1996:July/Aug.)` |
+| `abbreviated, dates` | `vol. 7 no. 3 (Mar. 1996)` |
+| `prose, dates` | `issue 3 of volume 7 (March 1996)` |
+
+`dates` includes `years`. An end that's written as a dated issue shows its date, or its first and
+last if it has several. A whole volume or an undated issue shows its years. `expand` and warnings
+show a dated issue's compact date, whatever the style.
 
 A gap's neighbors are the two unbroken runs of held issues that touch it. Each stops at the next
 gap, change of notes or change of series. A `lacking` style lists a gap exactly when its neighbors
@@ -81,9 +88,21 @@ wording until its issues change.
 | `v.7:no.7/8`, `v.10:no.12/v.11:no.1` | A combined issue. Either of its numbers also names all of it. |
 | `n.s. v.1-2, v.6/7` | A series (`n.s.`, `ser.3`) applies until another is named. A statement starts in the original one, `o.s.` |
 | `v.1-6 (1990-1995)`, `v.1 (1990)-v.6` | Years, which have to agree with the history. |
+| `v.1:no.1 (1990:spring)-v.7:no.2 (Feb. 1996)` | Dates, each of which has to belong to the issue or unpublished number at its end. For a whole volume, that's its first or last published issue. |
+| `Mar. 1996-June 1997`, `v.1-12, lacking fall 1993` | The issue or unpublished number that has each date, as if its number had been written. |
 | `v.1-6 [annex], v.2:no.1 [torn]` | A note is on each issue of the range before it. Ranges may overlap, so v.2:no.1 has both. |
 | `v.1-6, lacking v.2, v.3:no.1; v.9` | What's lacking runs to the next semicolon. |
 | `none` | No issues. |
+
+A date is `1996:Mar.` or `Mar. 1996`, and can't have a day. A double one is `1997:July/Aug.`,
+`July/Aug. 1997`, `1999:Dec./2000:Jan.` or `Dec. 1999/Jan. 2000`, and one issue has to have both its
+halves. A range within a year may be `1996:Mar.-June` or `Mar.-June 1996`. The names are Jan., Feb.,
+Mar., Apr., May, June, July, Aug., Sept., Oct., Nov., Dec., spring, summer, fall and winter. Full
+names, `Sep.` and `autumn` are read too, and capitals and the period don't matter.
+
+A date that stands alone is looked for in every series. It doesn't change which one is in force, and
+no bare number may follow it. It's a mistake if nothing has that date, or if more than one issue or
+unpublished number could be meant.
 
 What a statement lists as lacking stays lacking, whatever range or note comes later. So
 `v.1-12, lacking v.3; v.3-5 [annex]` doesn't hold v.3. After a `lacking`, a range with no note is
@@ -95,6 +114,7 @@ Each line has a library, a journal, and issues written as in a statement. Arriva
 
     MAR JES: n.s. v.1-6/7
     QUAY JES: v.7 [annex]
+    QUAY JES: Mar. 1998
 
 A whole volume includes an issue that it shares, so withdrawing v.11 can take v.10's last number.
 If any issue of either volume is still held after the run, that line gets a warning:
@@ -106,8 +126,8 @@ To keep that issue, withdraw `v.11:no.2-12` instead.
 ### Publishing histories
 
     journal JES Journal of Estuary Studies
-      v.1-6 (1990-1995) quarterly
-      v.7-12 (1996-2001) monthly, combining 7/8
+      v.1-6 (1990-1995) quarterly, dated spring summer fall winter
+      v.7-12 (1996-2001) monthly, combining 7/8, dated Jan.-Dec.
       v.4:no.3, v.5:no.4 unpublished
       v.10:no.12/v.11:no.1 combined
       n.s. v.1-4 (2002-2005) bimonthly
@@ -121,6 +141,12 @@ To keep that issue, withdraw `v.11:no.2-12` instead.
   volume, as in `10 issues`. A line's volumes have to share its years evenly.
 - `combining 7/8` applies to each volume on its line. `numbered from 25` says that the line's issue
   numbers start there, and run on from volume to volume.
+- `dated` lists months or seasons for the line's numbers, unpublished ones too, and repeats as
+  needed. `Sept.-June` lists each of those months, and `Jan./Feb.` gives one number two dates. A
+  combined issue has the dates of all its numbers.
+- The dates start in the line's first year, which goes up whenever a month or season isn't later
+  than the one before. Winter ends a year, but begins it if the list begins with winter. A date
+  outside its volume's years is a mistake.
 - `combined` and `unpublished` lines come after the volumes that they're about. A volume number
   that was skipped needs only its `unpublished` line.
 - An `unpublished` line may cover a combined issue, if one of its ranges has all of that issue's
@@ -143,6 +169,15 @@ The proofs begin once a text has been read into lines and ranges, and take that 
   volume, or the whole of a volume that's marked `so far`.
 - A journal is divided into exactly its series, and every issue is in one.
 - No journal has more than a million volumes or issue numbers.
+
+**Proved,** of dates, once the history's lists have given each number its own:
+- A date that's accepted alone names exactly the published issues that have it, and at most one. An
+  issue that's to be held or withdrawn by itself is always found by a date that no other issue has.
+- A date that's accepted in parentheses for a published issue is one that its numbers have. For a
+  whole volume, it's one of its first or last published issue.
+- A date that's chosen to be written for a range's end is one that the issue at that end has.
+- Dating a number changes no issue, and a range that has no dates in it names the same issues
+  whatever dates the history has.
 
 **Proved,** of statements and changes:
 - A statement expands to exactly the issues that it lists and doesn't lack, each with the notes of
@@ -178,13 +213,16 @@ on that check. src/terms/revision.stet has the whole rule.
 
 **Only tested:**
 - Reading: the grammar of statements; dividing files and lists into libraries, journals, arrivals
-  and withdrawals; and turning a history's lines into volumes, years and exceptions.
+  and withdrawals; and turning a history's lines into volumes, years, dates and exceptions.
+- That a whole statement means the same by dates as by numbers; which end a date in parentheses is
+  for; the dates of unpublished numbers; and that dating more lines never gives a date that stands
+  alone another meaning.
 - That a wrong year is refused, and that a key which only looks like a journal's is noticed. The
   proofs take a statement to be a journal's only if its key is spelled exactly the same.
 - Which keys look like a continuation, and which ranges count as listed twice.
 - Writing: that a statement is in its own library's style, with its gaps listed if that asks for it;
-  its words and years; that a whole volume is written as one; and that the saved file divides into
-  the same lines when it's next read.
+  its words, years and dates; that a whole volume is written as one; and that the saved file divides
+  into the same lines when it's next read.
 - That valid input is accepted, that doubtful input is refused, and that the program doesn't panic.
 - Warnings, the printed report, exit codes and the rows of `expand`.
 - Surviving crashes, simultaneous runs and an edit to a file during a run. An editor doesn't wait
@@ -192,5 +230,6 @@ on that check. src/terms/revision.stet has the whole rule.
 
 Whole runs are compared with a separate model, in src/model, on generated catalogs. Those have
 several libraries and journals, every style, overlapping changes, issues with several notes, shared
-issues, suspensions, double and skipped volumes, continuous numbering and `so far`. Revising 10,000
-journals of 50 years each takes about a second and 260 MB.
+issues, suspensions, double and skipped volumes, continuous numbering, `so far`, months and seasons.
+Revising 10,000 journals of 50 years each takes about a second and 260 MB, or 80 MB more if they're
+all dated.
