@@ -2,15 +2,10 @@
 
 ## Open questions
 Each says what the program does today, and then the alternative.
-1. **What does a date name if an issue and an unpublished number both have it,** as when a new series
-   takes over in midyear? Held, received or withdrawn by itself, it's the issue. As a range's end or
-   after "lacking" it could be either, so it's a mistake, as is a date that only several unpublished
-   numbers have. The issue could always win, but dating one more line could then break rule 13.
-2. **Should a second line that begins `1996:Mar.` or `(1996:Mar.)` count as a continuation?** It's
-   passed over as the statement of a journal named `1996`, since README.md's rule is unchanged, and
-   only the first line is revised. The rule could take in keys that are years.
-3. **Should a hyphen list seasons, as in `dated spring-winter`?** It's refused, since the ticket
-   gives it only for months. It could list each season in the same way.
+1. **May a run that's cut short leave a transferred issue in both statements?** Two files can't be
+   saved in one step, so receivers are saved first, and running the same command again finishes the
+   job. Until then, the giver could hand the issue to someone else too. Preventing that would take a
+   record of unfinished runs, in a file of the program's own.
 
 ## Rules that must always hold
 1. My revised statement names exactly the issues that I had, plus arrivals, minus withdrawals.
@@ -35,6 +30,9 @@ Each says what the program does today, and then the alternative.
     issue.
 13. Adding valid dates to a history changes no statement's issues or notes. At most, a date that
     stands alone is refused once a second issue or number has it.
+14. An issue that I hand over ends up in the receiver's statement and not in mine. If it's new
+    there, it has exactly the notes that it had with me.
+15. A transfer never gives a library an issue that the giver didn't hold.
 
 ## Other rules
 - The formats are plain text, without MARC.
@@ -68,6 +66,10 @@ Each says what the program does today, and then the alternative.
   for a monthly. An end may have two of its own, as in `v.7 (1996:Jan.-Dec.)-v.9`.
 - A double date names the issue that has both its dates, even if another has one of them.
 - A date that stands alone can't have a series' name before it. After it, `no.5` needs its volume.
+- A date that an issue and an unpublished number both have is the issue's, if it's held, received or
+  withdrawn by itself. As a range's end or after "lacking" it's a mistake, as is a date that only
+  several unpublished numbers have.
+- A hyphen lists only months, so `dated spring-winter` is refused.
 - A change for a library whose file wasn't given is a mistake, and so are two files for one library.
 - A statement whose issues don't change keeps its wording. One that no change names isn't even
   read, and needs no history.
@@ -81,6 +83,11 @@ Each says what the program does today, and then the alternative.
 - Each line that withdraws a held issue that volumes share gets a warning, if some issue of either
   volume is held after the whole run. A double volume such as `v.6/7` counts as one volume, and an
   issue that arrives in the same run counts as held.
+- In a library's report and warnings, transfers come after arrivals and withdrawals.
+- A transfer's receiver has its statement read even if nothing arrives. It gets no warning about an
+  issue that the giver doesn't hold.
+- Two lines name the same issue even if it's only one that their volumes share. A line doesn't name
+  what it lists as lacking.
 - `expand` lists from a statement's first held issue to its last, so it leaves out what's lacking
   before or after those.
 - Each file is saved whole or not at all, but a crash can come between two files.
@@ -88,3 +95,6 @@ Each says what the program does today, and then the alternative.
   but another hard link keeps the old one.
 - A file that's edited during a run is revised as it is when its turn comes to be saved. If it then
   has a mistake or is another library's, it's left alone, and the run exits with 3.
+- A transfer hands over what the giver held when the run read its file. If an edit then changes
+  which of those issues it holds, or their notes, its file is left alone and the run exits with 3.
+  The receiver keeps what it was given.
