@@ -8,8 +8,18 @@ import ./statement
 
 pub type Direction = arrival | withdrawal
 
-// One line of a list. `issues` is written as a statement is.
-pub data Change { place: Text, direction: Direction, library: Text, journal: Text, issues: Text }
+// What one line of a list asks of one library. `issues` is written as a statement is.
+pub data Change {
+  place: Text,
+  direction: Direction,
+  library: Text,
+  journal: Text,
+  issues: Text,
+  handover: Handover? = none,  // Only the two halves of a transfer have one.
+}
+
+// `runs` has those of a transfer's issues that the giver holds, with the giver's notes.
+pub data Handover { giver: Text, receiver: Text, runs: List<Run> }
 
 pub fn parse(lists: [Source], direction: Direction) -> List<Change> {
   lists.flat_map(list => list.lines().map(line => {
@@ -22,6 +32,15 @@ pub fn parse(lists: [Source], direction: Direction) -> List<Change> {
 
 // A change whose issues have been found in the journal's history.
 data Located { change: Change, runs: List<Run> }
+
+// Of the issues that a transfer names, only those that are handed over arrive.
+fn Located.counted_runs(self) -> [Run] {
+  if @change.direction == :arrival and @change.handover is some(handed) {
+    handed.runs
+  } else {
+    @runs
+  }
+}
 
 pub data Outcome { held: Shelf, warnings: List<Text> }
 
@@ -162,7 +181,8 @@ fn gather(located: [Located], direction: Direction, issue_count: Size) -> Shelf 
     }
   }
 
-  runs = located.filter(each => each.change.direction == direction).flat_map(each => each.runs)
+  runs =
+    located.filter(each => each.change.direction == direction).flat_map(each => each.counted_runs())
   Outline { runs }.expand(issue_count)
 }
 
@@ -175,7 +195,7 @@ fn Located.warn(
   is_in_doubt: fn(Size) -> Bool,
 ) {
   var issues = Set<Size>()
-  for run in @runs {
+  for run in @counted_runs() {
     for issue in run.issues.start..run.issues.end {
       if is_in_doubt(issue) { issues.add(issue) }
     }

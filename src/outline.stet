@@ -167,6 +167,11 @@ pub fn compress(held: Shelf, part: Stretch) -> List<Run> {
   runs
 }
 
+// Returns runs of the named issues that are held, with the notes that they have on the shelf.
+pub fn held_among(held: Shelf, named: [Run]) -> List<Run> {
+  named.flat_map(run => compress(held, run.issues))
+}
+
 pub spec fn describes(run: Run, held: Shelf, part: Stretch) -> Bool {
   part.start <= run.issues.start < run.issues.end <= part.end <= held.size
     and every issue in run.issues.start..run.issues.end { held[issue] == run.notes }

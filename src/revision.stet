@@ -47,12 +47,16 @@ pub fn assign(all: [Change], files: [Holdings]) -> List<List<Change>> {
     if edit by_library.get(change.library) is some(own) {
       own.push(change)
     } else {
-      mistakes.push(Mistake("no file was given for the library {change.library}").at(change.place))
+      mistakes.push(no_file_for(change.library).at(change.place))
     }
   }
 
   if not mistakes.is_empty() { fail Mistakes { all: mistakes } }
   by_library.values()
+}
+
+pub fn no_file_for(library: Str) -> Mistake {
+  Mistake("no file was given for the library {library}")
 }
 
 pub fn revise_all(
@@ -194,14 +198,7 @@ fn revise_statement(
 
   key = group[0].journal
   journal = histories.journal(key) catch e { fail e.at(group[0].place) }
-  check_is_on_one_line(file, key, histories)
-  entry = file.entries.get(key)
-  before: Shelf = if entry is some(found) {
-    statement.expand(found.statement, journal) catch e { fail e.at(found.place) }
-  } else {
-    List.filled(journal.issue_count(), none)
-  }
-
+  before = shelf_of(file, key, histories)
   outcome = changes.apply(before, group, journal)
   warnings += outcome.warnings
   spec written = statement_in(file, key)
@@ -210,7 +207,15 @@ fn revise_statement(
   if outcome.held == before { return none }
   after = statement.compress(outcome.held, journal, file.style)
   proof statements_follow_shelves(after, written, outcome.held, before, group, journal)
-  Rewrite { journal: key, before: entry?.statement, after }
+  Rewrite { journal: key, before: file.entries.get(key)?.statement, after }
+}
+
+// Returns what the library holds of one journal.
+pub fn shelf_of(file: Holdings, key: Text, histories: Histories) -> Shelf {
+  journal = histories.journal(key)
+  check_is_on_one_line(file, key, histories)
+  entry = file.entries.get(key) else return List.filled(journal.issue_count(), none)
+  statement.expand(entry.statement, journal) catch e { fail e.at(entry.place) }
 }
 
 // A second line such as "v.5:no.1-v.6" reads as the statement of a journal named v.5. Revising only

@@ -1,0 +1,72 @@
+// Lists of transfers, and the withdrawal and the arrival that each one counts as.
+import ./changes { Change, Handover }
+import ./history { Histories }
+import ./holdings { Holdings }
+import ./mistake { Mistake, Mistakes }
+import ./outline { Run }
+import ./revision
+import ./source { Source }
+import ./statement
+
+// One line of a list. `issues` is written as a statement is.
+pub data Transfer { place: Text, giver: Text, receiver: Text, journal: Text, issues: Text }
+
+pub fn parse(lists: [Source]) -> List<Transfer> {
+  lists.flat_map(list => list.lines().map(line => {
+    (names, rest) = line.text.cut(':')
+    ([giver, "to", receiver, key], some(issues)) = (names.words().list(), rest)
+      else fail Mistake("expected 'GIVER to RECEIVER JOURNAL: issues'").at(line.place)
+    Transfer { place: line.place, giver, receiver, journal: key, issues }
+  }))
+}
+
+// Returns a withdrawal and an arrival for each transfer, in the lists' order.
+pub fn as_changes(all: [Transfer], files: [Holdings], histories: Histories) -> List<Change> {
+  check_all(all, files, histories)
+
+  // A giver's statement is expanded once, however many lines take from it.
+  var handed = Map<Transfer, List<Run>>()
+  for (giver, key), group in all.group_by(transfer => (transfer.giver, transfer.journal)) {
+    journal = histories.journal(key)
+    held = revision.shelf_of(file_of(giver, files), key, histories)
+    for transfer in group {
+      handed[transfer] = outline.held_among(held, statement.named_runs(transfer.issues, journal))
+    }
+  }
+
+  all.flat_map(transfer => transfer.halves(handed[transfer]))
+}
+
+fn check_all(all: [Transfer], files: [Holdings], histories: Histories) {
+  var mistakes = List<Mistake>()
+  for transfer in all {
+    transfer.check(files, histories) catch e { mistakes.push(e.at(transfer.place)) }
+  }
+
+  if not mistakes.is_empty() { fail Mistakes { all: mistakes } }
+}
+
+fn Transfer.check(self, files: [Holdings], histories: Histories) {
+  if @giver == @receiver { fail Mistake("{@giver} can't transfer issues to itself") }
+  _ = file_of(@giver, files)
+  _ = file_of(@receiver, files)
+  named = statement.named_runs(@issues, histories.journal(@journal))
+  if named.any(run => not run.notes.is_empty()) { fail Mistake("a transfer can't have a note") }
+}
+
+fn file_of(library: Str, files: [Holdings]) -> read Holdings {
+  files.first_where(file => file.library == library) else fail revision.no_file_for(library)
+}
+
+fn Transfer.halves(self, take runs: List<Run>) -> List<Change> {
+  given = Change {
+    place: @place,
+    direction: :withdrawal,
+    library: @giver,
+    journal: @journal,
+    issues: @issues,
+    handover: Handover { giver: @giver, receiver: @receiver, runs },
+  }
+
+  [given, Change { ..given, direction: :arrival, library: @receiver }]
+}
