@@ -21,6 +21,9 @@ pub data Change {
 // `runs` has those of a transfer's issues that the giver holds, with the giver's notes.
 pub data Handover { giver: Text, receiver: Text, runs: List<Run> }
 
+// Returns a transfer's giver and receiver.
+fn Change.route(self) -> (Text, Text)? { @handover.map(handed => (handed.giver, handed.receiver)) }
+
 pub fn parse(lists: [Source], direction: Direction) -> List<Change> {
   lists.flat_map(list => list.lines().map(line => {
     (names, rest) = line.text.cut(':')
@@ -84,6 +87,7 @@ pub fn apply(before: Shelf, changes: [Change], journal: Journal) -> Outcome {
   claim succeeds == every change in changes { locate(change, journal) succeeds }
 
   located = locate_all(changes, journal)
+  check_for_clashes(located, journal)
   arrivals = gather(located, :arrival, before.size)
   withdrawals = gather(located, :withdrawal, before.size)
 
@@ -163,6 +167,45 @@ fn locate(change: Change, journal: Journal) -> Located {
   }
 
   Located { change, runs }
+}
+
+// Only transfers along the same route may name a transfer's issues.
+fn check_for_clashes(located: [Located], journal: Journal) {
+  var mistakes = List<Mistake>()
+  for route in Set.of(located.filter_map(each => each.change.route())) {
+    rivals = rivals_of(route, located, journal.issue_count())
+    for each in located {
+      if each.change.route() != route { continue }
+      (issue, rival) = first_clash(each.runs, rivals) else continue
+      (name, other) = (statement.issue_name(journal, issue), located[rival].change)
+      mistake = Mistake("{name} is also named for {other.library}, at {other.place}")
+      mistakes.push(mistake.at(each.change.place))
+    }
+  }
+
+  if not mistakes.is_empty() { fail Mistakes { all: mistakes } }
+}
+
+// For each issue, returns the position of a change that names it and doesn't take this route.
+fn rivals_of(route: (Text, Text), located: [Located], issue_count: Size) -> List<Size?> {
+  var rivals: List<Size?> = List.filled(issue_count, none)
+  for at, each in located {
+    if each.change.route() == route { continue }
+    for run in each.runs { rivals[run.issues.start..run.issues.end].fill(at) }
+  }
+
+  rivals
+}
+
+// Returns the first of these issues that has a rival, and that rival.
+fn first_clash(runs: [Run], rivals: [Size?]) -> (Size, Size)? {
+  for run in runs {
+    for issue in run.issues.start..run.issues.end {
+      if rivals[issue] is some(rival) { return (issue, rival) }
+    }
+  }
+
+  none
 }
 
 fn gather(located: [Located], direction: Direction, issue_count: Size) -> Shelf {

@@ -104,3 +104,48 @@ test "a statement that a withdrawal would refuse is refused in either library" {
   expect outcome("A to B J: v.1", a: lines) == outcome("", a: lines, withdrawals: "A J: v.1")
   expect outcome("A to B J: v.1", b: lines) == outcome("", b: lines, withdrawals: "B J: v.1")
 }
+
+const second_is_named = "v.2:no.1 (1992:May) is also named for"
+
+test "no other list may name a transfer's issue for either library, held or not" {
+  (library, held) = (each("A", "B"), each("", "J: v.1-4"))
+  line = "{library} J: {each("v.2-3", "May 1992")}"
+  expect outcome("A to B J: v.1-2", a: held, arrivals: line)
+    == ["moves:1: {second_is_named} {library}, at in:1"]
+  expect outcome("A to B J: v.1-2", a: held, withdrawals: line)
+    == ["moves:1: {second_is_named} {library}, at out:1"]
+}
+
+test "an issue can't go to two libraries, come from two or be passed along" {
+  (route, library) = each(("A to C", "A"), ("C to B", "B"), ("B to C", "B"), ("C to A", "A"))
+  expect outcome("A to B J: v.1-2\n{route} J: v.2-3", a: each("", "J: v.1-4")) == [
+    "moves:1: {second_is_named} {library}, at moves:2",
+    "moves:2: {second_is_named} {library}, at moves:1",
+  ]
+}
+
+test "an issue can't go both ways" {
+  expect outcome("A to B J: v.2\nB to A J: v.2") == [
+    "moves:1: {second_is_named} A, at moves:2",
+    "moves:2: {second_is_named} A, at moves:1",
+    "moves:1: {second_is_named} B, at moves:2",
+    "moves:2: {second_is_named} B, at moves:1",
+  ]
+}
+
+test "lines for two volumes clash in the issue that those share, unless one lacks it" {
+  expect outcome("A to B J: v.5", a: "J: v.5-6", withdrawals: "A J: v.6")
+    == ["moves:1: v.5:no.2/v.6:no.1 (1995/1996) is also named for A, at out:1"]
+  expect outcome("A to B J: v.5", a: "J: v.5-6", withdrawals: "A J: v.6, lacking v.6:no.1")
+    == ["A J: none", "B J: v.5"]
+}
+
+test "transfers with the same giver and receiver may overlap" {
+  expect outcome("A to B J: v.1-2\nA to B J: v.2-3\nA to B J: v.2", a: "J: v.1-4 [a]")
+    == ["A J: v.4 [a]", "B J: v.1-3 [a]"]
+}
+
+test "another library, journal or issue doesn't clash with a transfer" {
+  expect outcome("A to B J: v.1", a: "J: v.1", arrivals: "C J: v.1\nA K: v.1\nB J: v.2")
+    == ["A K: v.1", "A J: none", "B J: v.1-2", "C J: v.1"]
+}
