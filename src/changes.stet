@@ -21,6 +21,9 @@ pub data Change {
 // `runs` has those of a transfer's issues that the giver holds, with the giver's notes.
 pub data Handover { giver: Text, receiver: Text, runs: List<Run> }
 
+pub fn Change.is_outgoing(self) -> Bool { @handover is not none and @direction == :withdrawal }
+pub fn Change.is_incoming(self) -> Bool { @handover is not none and @direction == :arrival }
+
 // Returns a transfer's giver and receiver.
 fn Change.route(self) -> (Text, Text)? { @handover.map(handed => (handed.giver, handed.receiver)) }
 

@@ -10,10 +10,11 @@ import ./inventory
 import ./mistake { Mistake, Mistakes }
 import ./revision { Revision }
 import ./source { Source }
+import ./transfers
 
 // Keeps libraries' statements of their journal holdings up to date.
 type Command =
-  | apply(files: Files, Apply)    // work arrivals and withdrawals into the files
+  | apply(files: Files, Apply)    // work arrivals, withdrawals and transfers into the files
   | expand(files: Files, Expand)  // list each issue that the files hold or lack
 
 type Files = List<cli.File> where it.size > 0
@@ -22,8 +23,11 @@ data Apply {
   history: Files,               // a file of publishing histories
   arrivals: List<cli.File>,     // a list of issues received
   withdrawals: List<cli.File>,  // a list of issues withdrawn
+  transfers: List<cli.File>,    // a list of issues handed to other libraries
   dry_run: Bool,                // show the revised statements, but save nothing
-} where not (arrivals.is_empty() and withdrawals.is_empty()), "give --arrivals or --withdrawals"
+}
+  where not (arrivals.is_empty() and withdrawals.is_empty() and transfers.is_empty()),
+    "give --arrivals, --withdrawals or --transfers"
 
 data Expand {
   history: Files,  // a file of publishing histories
@@ -32,12 +36,15 @@ data Expand {
 Command is cli.Cli
 
 Apply is cli.Cli {
-  history as "--history FILE", arrivals as "--arrivals FILE", withdrawals as "--withdrawals FILE"
+  history as "--history FILE",
+  arrivals as "--arrivals FILE",
+  withdrawals as "--withdrawals FILE",
+  transfers as "--transfers FILE"
 }
 
 Expand is cli.Cli { history as "--history FILE" }
 
-// The files before this one were saved, and those after it weren't.
+// The saves before this one were made, and those after it weren't.
 data SaveFailed { reason: Text }
 
 claim never uses files except [files.read, save]
@@ -82,25 +89,44 @@ fn apply(files: [cli.File], options: Apply) {
   libraries = read_sources(files).map(file => holdings.parse(file))
   listed = changes.parse(read_sources(options.arrivals), :arrival)
     + changes.parse(read_sources(options.withdrawals), :withdrawal)
-  assigned = revision.assign(listed, libraries)
+  moved =
+    transfers.as_changes(transfers.parse(read_sources(options.transfers)), libraries, histories)
+  assigned = revision.assign(listed + moved, libraries)
   planned = revision.revise_all(libraries, assigned, histories)
   if options.dry_run { return report(planned) }
 
   // Nothing is printed between saves, since a closed pipe would end the program there.
-  var saved = List<Revision>()
-  for at, file in files {
-    invariant every done in 0..at {
-      assigned[done].is_empty() or any save(_, own, _) returned _ { own == assigned[done] }
-    }
-
-    if assigned[at].is_empty() { continue }
-    saved.push(save(file, assigned[at], histories)) catch e {
-      report(saved)
-      fail e
-    }
+  var saved = List.filled(files.size, List<Revision>())
+  save_all(files, assigned, histories, edit saved) catch e {
+    for revisions in saved { report(revisions) }
+    fail e
   }
 
-  report(saved)
+  for revisions in saved { report(revisions) }
+}
+
+// Every transferred issue reaches its receiver's file before any leaves its giver's. A run that's
+// cut short then loses no issue or note, and the same command can finish it.
+fn save_all(
+  files: [cli.File],
+  assigned: [List<Change>],
+  histories: Histories,
+  edit saved: [List<Revision>],
+) {
+  for at, file in files {
+    early = changes_before_giving(assigned[at])
+    if not early.is_empty() { saved[at].push(save(file, early, histories)) }
+  }
+
+  for at, file in files {
+    if is_giver(assigned[at]) { saved[at].push(save(file, assigned[at], histories)) }
+  }
+}
+
+fn is_giver(own: [Change]) -> Bool { own.any(change => change.is_outgoing()) }
+
+fn changes_before_giving(own: [Change]) -> List<Change> {
+  if is_giver(own) { own.filter(change => change.is_incoming()) } else { own }
 }
 
 // Revises the file again while other runs wait, in case it has changed since it was first read.
