@@ -65,10 +65,10 @@ fn expand(files: [cli.File], options: Expand) {
 
 fn apply(files: [cli.File], options: Apply) {
   claim if options.dry_run { save never called }
-  claim before save(_, _, _) { revision.revise_all returned _ }
+  claim before save(_, _, _, _) { revision.revise_all returned _ }
 
   // A file is saved with all the changes for the library that it named when it was first read.
-  claim before save(file, own, _) {
+  claim before save(file, own, _, _) {
     any revision.assign(all, parsed) returned _ {
       any at in 0..min(files.size, parsed.size) {
         identical(file, files[at]) and own == revision.changes_for(parsed[at], all)
@@ -80,7 +80,7 @@ fn apply(files: [cli.File], options: Apply) {
   claim if succeeds and not options.dry_run {
     any revision.assign(all, _) returned _ {
       every change in all {
-        any save(_, own, _) returned _ { own.has(change) }
+        any save(_, own, _, _) returned _ { own.has(change) }
       }
     }
   }
@@ -115,11 +115,14 @@ fn save_all(
 ) {
   for at, file in files {
     early = changes_before_giving(assigned[at])
-    if not early.is_empty() { saved[at].push(save(file, early, histories)) }
+    if not early.is_empty() { saved[at].push(save(file, early, histories, none)) }
   }
 
   for at, file in files {
-    if is_giver(assigned[at]) { saved[at].push(save(file, assigned[at], histories)) }
+    if not is_giver(assigned[at]) { continue }
+    revised = save(file, assigned[at], histories, saved[at].first())
+    saved[at].retain(earlier => earlier.original != revised.original)
+    saved[at].push(revised)
   }
 }
 
@@ -130,7 +133,8 @@ fn changes_before_giving(own: [Change]) -> List<Change> {
 }
 
 // Revises the file again while other runs wait, in case it has changed since it was first read.
-fn save(file: cli.File, own: [Change], histories: Histories) -> Revision {
+// `earlier` is what this run has already saved there, for a library that both receives and gives.
+fn save(file: cli.File, own: [Change], histories: Histories, earlier: Revision?) -> Revision {
   claim never uses files except [io.update]
   claim io.update.calls.size <= 1
   claim before io.update(path, _, _, _) { path == file.path() }
@@ -141,13 +145,16 @@ fn save(file: cli.File, own: [Change], histories: Histories) -> Revision {
     // What's saved is the revision of what the file holds now, which is still this library's.
     claim if succeeds {
       contents?.utf8() is some(found)
-        and holdings.parse(Source { name: file.text(), text: found }) returns parsed
+        and holdings.parse(Source {
+          name: file.text(),
+          text: text_to_revise(found, earlier),
+        }) returns parsed
         and (every change in own { change.library == parsed.library })
         and revision.is_revised_file(result, parsed, own, histories)
     }
 
     text = contents?.utf8() else fail io.error(file.path(), :changed)
-    current = holdings.parse(Source { name: file.text(), text })
+    current = holdings.parse(Source { name: file.text(), text: text_to_revise(text, earlier) })
     if own.any(change => change.library != current.library) { fail io.error(file.path(), :changed) }
     revised = revision.revise(current, own, histories)
     saved = revised
@@ -159,6 +166,12 @@ fn save(file: cli.File, own: [Change], histories: Histories) -> Revision {
   }
 
   saved else panic("a file that was saved has been revised")
+}
+
+// If nobody has changed a file between its two saves, the second starts again from the original.
+// That makes one revision of it, which is the one that a dry run shows.
+fn text_to_revise(found: Str, earlier: Revision?) -> Text {
+  if earlier is some(first) and first.text == found { first.original } else { found }
 }
 
 fn report(revisions: [Revision]) {

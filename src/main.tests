@@ -524,13 +524,13 @@ fn with_members(marlow_rest: Str, quay_rest: Str, moves: Str, scene: fn()) {
 test "a dry run shows both sides of a transfer" with scenarios {
   (giver, receiver) = ("prose, lacking\nJES: volumes 1 to 12", "compact\nJES: v.1-2,v.6-8")
   with_members(giver, receiver, "MAR to QUAY JES: v.3-5", () => {
-    before = [contents("mar"), contents("quay")]
+    before = both_files()
     expect run_command("{transfer} --dry-run mar quay") == CommandResult {
       stdout: "MAR JES\n- volumes 1 to 12\n+ volumes 1 to 12, lacking volumes 3 to 5\n"
         + "QUAY JES\n- v.1-2,v.6-8\n+ v.1-8\n",
     }
 
-    expect [contents("mar"), contents("quay")] == before
+    expect both_files() == before
   })
 }
 
@@ -605,11 +605,11 @@ test "a mistake in a transfer leaves both files alone" with scenarios {
   )
 
   with_members("compact\nJES: v.1-6", "compact\nJES: v.1-2", moves, () => {
-    before = [contents("mar"), contents("quay")]
+    before = both_files()
     write_file("out", withdrawals)
     expect run_command("{transfer} --withdrawals out mar quay")
       == CommandResult { exit_code: 1, stderr: "{reason}\n" }
-    expect [contents("mar"), contents("quay")] == before
+    expect both_files() == before
   })
 }
 
@@ -618,6 +618,69 @@ test "a transfer that's cut short is finished by running it again" with scenario
   with_tool(() => {
     write_file("moves", "QUAY to MAR K: v.2")
     check_all_or_nothing("{transfer} quay mar", reads: ["expand --history h {watched}"])
+  })
+}
+
+// Each library hands the other a volume, so neither file can simply be saved first.
+const exchange = "MAR to QUAY K: v.5\nQUAY to MAR K: v.2"
+
+const before_exchange: List<Text> = [
+  "{marlow_head}K: v.4-5 [torn]\n",
+  "{quay_head}K: v.1-2 [annex]\n",
+]
+
+const after_exchange: List<Text> = [
+  "{marlow_head}K: volume 2 [annex], volume 4 [torn]\n",
+  "{quay_head}K: v.1 [annex],v.5 [torn]\n",
+]
+
+fn prepare(moves: Str) {
+  write_file("moves", moves)
+  write_file("mar", before_exchange[0])
+  write_file("quay", before_exchange[1])
+}
+
+fn both_files() -> List<Text> { [contents("mar"), contents("quay")] }
+
+test "a library that gives and receives has one revision, as in a dry run" with scenarios {
+  with_tool(() => {
+    prepare(exchange)
+    shown = CommandResult {
+      stdout: "MAR K\n- v.4-5 [torn]\n+ volume 2 [annex], volume 4 [torn]\n"
+        + "QUAY K\n- v.1-2 [annex]\n+ v.1 [annex],v.5 [torn]\n",
+    }
+
+    expect run_command("{transfer} --dry-run mar quay") == shown
+    expect run_command("{transfer} mar quay") == shown
+    expect both_files() == after_exchange
+  })
+}
+
+type Mishap = kill | power_loss | full_disk
+
+test "an exchange that's cut short anywhere loses no issue or note" with scenarios {
+  mishap = each(Mishap.all)
+  with_tool(() => {
+    var operation = 1
+    loop {
+      prepare(exchange)
+      (_, cut) = sim.pause_at_file_operation(
+        operation,
+        1m,
+        () => start_command("{transfer} mar quay").wait_for_exit(2m),
+        _ => match mishap {
+          :kill => scenarios.kill()
+          :power_loss => scenarios.power_loss()
+          :full_disk => scenarios.set_disk_fault(:full, optional: true)
+        },
+      )
+
+      if cut is none { break }
+      scenarios.set_disk_fault(:ok)
+      expect run_command("{transfer} mar quay").exit_code == 0
+      expect both_files() == after_exchange
+      operation += 1
+    }
   })
 }
 

@@ -13,7 +13,14 @@ import ./statement { annotates, describes, is_readable, names }
 // A statement that has changed. `before` is none if the library had none for this journal.
 pub data Rewrite { journal: Text, before: Text?, after: Text }
 
-pub data Revision { library: Text, text: Text, rewrites: List<Rewrite>, warnings: List<Text> }
+// The file held `original`, and is to hold `text`.
+pub data Revision {
+  library: Text,
+  original: Text,
+  text: Text,
+  rewrites: List<Rewrite>,
+  warnings: List<Text>,
+}
 
 // Returns the changes for each file, in the files' order.
 pub fn assign(all: [Change], files: [Holdings]) -> List<List<Change>> {
@@ -145,7 +152,7 @@ pub fn revise(file: Holdings, own: [Change], histories: Histories) -> Revision {
 
   prove are_replacements(statements, file, own, histories)
   text = file.with_statements(statements)
-  Revision { library: file.library, text, rewrites, warnings }
+  Revision { library: file.library, original: file.text, text, rewrites, warnings }
 }
 
 // A journal that seems new to the library may have a statement whose key only looks like its own.
