@@ -91,6 +91,7 @@ pub fn apply(before: Shelf, changes: [Change], journal: Journal) -> Outcome {
 
   located = locate_all(changes, journal)
   check_for_clashes(located, journal)
+  check_handovers(located, before)
   arrivals = gather(located, :arrival, before.size)
   withdrawals = gather(located, :withdrawal, before.size)
 
@@ -170,6 +171,17 @@ fn locate(change: Change, journal: Journal) -> Located {
   }
 
   Located { change, runs }
+}
+
+// A giver's file may have been edited since its receivers' were saved. Parting with an issue or a
+// note that they didn't get would lose it.
+fn check_handovers(located: [Located], before: Shelf) {
+  for each in located {
+    handed = each.change.handover else continue
+    if each.change.is_outgoing() and handed.runs != outline.held_among(before, each.runs) {
+      fail Mistake("these issues have changed during the run").at(each.change.place)
+    }
+  }
 }
 
 // Only transfers along the same route may name a transfer's issues.

@@ -756,6 +756,58 @@ test "a file that's edited during a run is revised as it then is, or left alone"
   })
 }
 
+// Has `interfere` act before each of a transfer's file operations in turn. Returns the transfer's
+// exit code and the two files, each time that those differ from the time before.
+fn outcomes_of_interfering(moves: Str, interfere: concurrent fn()) -> List<(Int, List<Text>)> {
+  var outcomes = List<(Int, List<Text>)>()
+  loop {
+    prepare(moves)
+    (ran, interfered) = sim.pause_at_file_operation(
+      outcomes.size + 1,
+      1m,
+      () => start_command("{transfer} mar quay").wait_for_exit(2m),
+      _ => interfere(),
+    )
+
+    if interfered is none {
+      return outcomes.chunks_by(outcome => outcome).map(alike => alike[0])
+    }
+
+    outcomes.push((ran else panic("the transfer never ended"), both_files()))
+  }
+}
+
+test "a giver that's edited during a run parts with nothing that wasn't handed over"
+    with scenarios {
+  edited = "{marlow_head}K: {each("v.4-6 [torn]", "v.4-5 [torn], v.5 [foxed]", "v.4 [torn]")}\n"
+  with_tool(() => {
+    prepare("MAR to QUAY K: v.5-6")
+    write_file("mar", edited)
+    expect run_command("{transfer} mar quay").exit_code == 0
+    edited_first = both_files()
+
+    // These are the same four stages as in the test above.
+    received = "{quay_head}K: v.1-2 [annex],v.5 [torn]\n"
+    expect outcomes_of_interfering("MAR to QUAY K: v.5-6", () => write_file("mar", edited)) == [
+      (0, edited_first),
+      (3, [edited, received]),
+      (0, ["{marlow_head}K: volume 4 [torn]\n", received]),
+      (0, [edited, received]),
+    ]
+  })
+}
+
+test "an edit between a file's two saves is kept, like any other" with scenarios {
+  added = "J: volume 1\n"
+  with_tool(() => {
+    // Only an edit just before one of its two renames is lost.
+    kept: List<Text> = [after_exchange[0] + added, after_exchange[1]]
+    lost = after_exchange
+    expect outcomes_of_interfering(exchange, () => write_file("mar", contents("mar") + added))
+      == [(0, kept), (0, lost), (0, kept), (0, lost), (0, kept)]
+  })
+}
+
 // Passes `scene` the names of the libraries' files, which are their codes.
 fn with_catalog(drawn: Catalog, scene: fn(Str)) {
   with_tool(() => {
