@@ -11,6 +11,7 @@ import ./mistake { Mistake, Mistakes }
 import ./revision { Revision }
 import ./source { Source }
 import ./transfers
+import ./turns
 
 // Keeps libraries' statements of their journal holdings up to date.
 type Command =
@@ -47,7 +48,7 @@ Expand is cli.Cli { history as "--history FILE" }
 // The saves before this one were made, and those after it weren't.
 data SaveFailed { reason: Text }
 
-claim never uses files except [files.read, save]
+claim never uses files except [files.read, turns.wait_for, save]
 claim never uses save except [apply]
 
 fn read_source(file: cli.File) -> Source {
@@ -86,6 +87,11 @@ fn apply(files: [cli.File], options: Apply) {
   }
 
   histories = history.parse(read_sources(options.history))
+
+  // Two runs with transfers could give one issue to two libraries, or each take it from the other's
+  // receiver. Saving a file replaces it and so ends its lock, so the histories are locked too.
+  takes_turns = not (options.transfers.is_empty() or options.dry_run)
+  _turn: List<turns.Locked> = if takes_turns { turns.wait_for(options.history + files) } else { [] }
   libraries = read_sources(files).map(file => holdings.parse(file))
   listed = changes.parse(read_sources(options.arrivals), :arrival)
     + changes.parse(read_sources(options.withdrawals), :withdrawal)

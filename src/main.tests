@@ -1,4 +1,5 @@
 // These tests run the real main on a simulated machine.
+import file_details
 import sim
 import server/scenarios {
   CommandResult, check_all_or_nothing, check_concurrent, read_file, run_command, start_command,
@@ -719,6 +720,72 @@ test "two commands at once act as if one ran after the other" (
   })
 }
 
+test "two runs with transfers act as if one ran after the other" with scenarios {
+  (moves, other_history) = each((exchange, "h"), ("MAR to QUAY K: v.5", "h2"))
+  other_moves = "{each("QUAY to MAR", "MAR to WEIR", "QUAY to WEIR", "MAR to QUAY")} K: v.5"
+  with_tool(() => {
+    prepare(moves)
+    write_file("weir", "library WEIR\nstyle compact\n")
+    write_file(other_history, history_text)
+    write_file("other", other_moves)
+    check_concurrent(
+      "{transfer} mar quay",
+      "apply --history {other_history} --transfers other weir quay mar",
+    )
+  })
+}
+
+test "runs without transfers lose nothing to an exchange at the same time" with scenarios {
+  with_tool(() => {
+    prepare(exchange)
+    write_file("in", "MAR K: v.9")
+    write_file("out", "QUAY K: v.1")
+    simulate(only: [], () => {
+      runs = [
+        transfer,
+        "apply --history h --arrivals in",
+        "apply --history h --withdrawals out",
+      ].map(command => start_command("{command} mar quay"))
+      for process in runs { expect process.wait_for_exit(10m) == 0 }
+    })
+
+    expect contents("mar") == "{marlow_head}K: volume 2 [annex], volume 4 [torn], volume 9\n"
+    expect contents("quay") == "{quay_head}K: v.5 [torn]\n"
+  })
+}
+
+test "a transfer that's given one file twice doesn't wait for itself" with scenarios {
+  with_tool(() => {
+    prepare(exchange)
+    expect run_command("{transfer} mar quay mar")
+      == CommandResult { exit_code: 1, stderr: "two files are for the library MAR\n" }
+  })
+}
+
+fn make_read_only(name: Str) {
+  scenarios.main_host().run_function(() => file_details.chmod("./{name}", 0o444))
+}
+
+test "a transfer works with a read-only history, though it can't lock that" with scenarios {
+  with_tool(() => {
+    prepare(exchange)
+    make_read_only("h")
+    expect run_command("{transfer} mar quay").exit_code == 0
+    expect both_files() == after_exchange
+  })
+}
+
+test "a read-only receiver is refused as for an arrival, and the giver keeps all" with scenarios {
+  with_tool(() => {
+    prepare("MAR to QUAY K: v.5")
+    make_read_only("quay")
+    refused = run_apply("QUAY K: v.5")
+    expect refused.exit_code == 3
+    expect run_command("{transfer} mar quay") == refused
+    expect both_files() == before_exchange
+  })
+}
+
 // Has someone save `edited` over Marlow's file before each of a run's file operations in turn, and
 // returns each run's exit code and what it left there.
 fn outcomes_of_editing(edited: Str) -> List<(Int, Text)> {
@@ -808,20 +875,21 @@ test "an edit between a file's two saves is kept, like any other" with scenarios
   })
 }
 
-// Passes `scene` the names of the libraries' files, which are their codes.
+// Passes `scene` the names of the libraries' files, which are their codes, after the option for
+// any transfers.
 fn with_catalog(drawn: Catalog, scene: fn(Str)) {
   with_tool(() => {
     write_file("h", drawn.histories)
     for file in drawn.files { write_file(file.code, file.before) }
-    scene(drawn.files.map(file => file.code).join(" "))
+    write_file("moves", drawn.transfers)
+    option = if drawn.transfers.is_empty() { "" } else { "--transfers moves " }
+    scene(option + drawn.files.map(file => file.code).join(" "))
   })
 }
 
 fn contents(name: Str) -> Text { read_file(name) else panic("a library's file is gone") }
 
-test "a run over a drawn catalog prints and saves what the model does" (_run: u64) with scenarios {
-  set_time_limit(120s)
-  drawn = catalog.draw()
+fn check_against_model(drawn: Catalog) {
   with_catalog(drawn, names => {
     shown = run_apply(drawn.arrivals, drawn.withdrawals, "--dry-run {names}")
     expect CommandResult { ..shown, stdout: with_notes_in_order(shown.stdout) }
@@ -837,6 +905,31 @@ test "a run over a drawn catalog prints and saves what the model does" (_run: u6
     again = run_apply(drawn.arrivals, drawn.withdrawals, names)
     expect again.exit_code == 0 and again.stdout == ""
     expect drawn.files.map(file => contents(file.code)) == saved
+  })
+}
+
+test "a run over a drawn catalog prints and saves what the model does" (_run: u64) with scenarios {
+  set_time_limit(120s)
+  check_against_model(catalog.draw())
+}
+
+test "a run with drawn transfers prints and saves what the model does" (_run: u64) with scenarios {
+  set_time_limit(120s)
+  check_against_model(catalog.draw(most_transfers: 16))
+}
+
+test "a drawn transfer that clashes with another line is refused" (_run: u64) with scenarios {
+  set_time_limit(120s)
+  drawn = catalog.draw(most_transfers: 8)
+  with_catalog(drawn, names => {
+    for line in drawn.clashing {
+      write_file("more", line)
+      refused = run_apply(drawn.arrivals, drawn.withdrawals, "--transfers more {names}")
+      expect refused.exit_code == 1 and refused.stdout == ""
+      expect refused.stderr.lines().all(mistake => mistake.contains(" is also named for "))
+      expect refused.stderr.lines().any(mistake => mistake.starts_with("more:1: "))
+      for file in drawn.files { expect contents(file.code) == file.before }
+    }
   })
 }
 

@@ -11,6 +11,8 @@ pub data Catalog {
   histories: Text,
   arrivals: Text = "",
   withdrawals: Text = "",
+  transfers: Text = "",
+  clashing: List<Text> = [],  // Each of these lines would be a mistake as one more transfer.
   files: List<LibraryFile> = [],
   report: Text = "",
   warnings: Text = "",
@@ -18,18 +20,31 @@ pub data Catalog {
 
 data Change { library: Text, journal: Text, is_arrival: Bool, place: Text, named: Held }
 
+data Transfer { giver: Text, receiver: Text, journal: Text, place: Text, named: Held }
+
+// A library's statements, by journal.
+type Statements = Map<Text, Statement>
+
 // Some of these start as others do, and one is both a library's and a journal's.
 const library_codes: List<Text> = ["A", "AB", "J"]
 const journal_keys: List<Text> = ["J", "JK", "style"]
 
-pub fn draw() -> Catalog {
+pub fn draw(most_transfers: Int = 0) -> Catalog {
   journals = draw_some(journal_keys).map(key => periodical.draw(key))
   codes = draw_some(library_codes)
   var catalog = Catalog { histories: journals.map(journal => journal.history).join("") }
-  changes = draw_list(edit catalog.arrivals, codes, journals, is_arrival: true)
+  libraries = Map.of(codes, code => (code, draw_statements(journals)))
+  listed = draw_list(edit catalog.arrivals, codes, journals, is_arrival: true)
     + draw_list(edit catalog.withdrawals, codes, journals, is_arrival: false)
-  for code in codes {
-    catalog.draw_library(code, journals, changes.filter(change => change.library == code))
+  transfers = catalog.draw_transfers(most_transfers, codes, journals, listed)
+  changes = listed + transfers.flat_map(transfer => transfer.changes(libraries[transfer.giver]))
+  for code, statements in libraries {
+    catalog.draw_library(
+      code,
+      statements,
+      journals,
+      changes.filter(change => change.library == code),
+    )
   }
 
   catalog
@@ -62,17 +77,85 @@ fn draw_list(
   })
 }
 
-fn Catalog.draw_library(edit self, code: Text, journals: [Periodical], own: [Change]) {
+fn Catalog.draw_transfers(
+  edit self,
+  most: Int,
+  codes: [Text],
+  journals: [Periodical],
+  listed: [Change],
+) -> List<Transfer> {
+  var transfers = List<Transfer>()
+  for _ in 0..most {
+    (giver, receiver, journal) = (sim.one_of(codes), sim.one_of(codes), sim.one_of(journals))
+    if giver == receiver { continue }
+    issues = cataloger.draw(journal, longest_range: 6, may_have_notes: false)
+    line = "{giver} to {receiver} {journal.key}: {issues.text}\n"
+    place = "moves:{transfers.size + 1}"
+    transfer = Transfer { giver, receiver, journal: journal.key, place, named: issues.held }
+    if transfer.clashes(listed, transfers) {
+      @clashing.push(line)
+    } else {
+      @transfers += line
+      transfers.push(transfer)
+    }
+  }
+
+  transfers
+}
+
+fn Transfer.clashes(self, listed: [Change], others: [Transfer]) -> Bool {
+  listed.any(change => @overlaps(change.library, change.journal, change.named))
+    or others.any(other => {
+      (other.giver != @giver or other.receiver != @receiver)
+        and [other.giver, other.receiver].any(code => @overlaps(code, other.journal, other.named))
+    })
+}
+
+fn Transfer.overlaps(self, library: Text, journal: Text, named: Held) -> Bool {
+  (library == @giver or library == @receiver)
+    and journal == @journal
+    and any issue in 0..named.size { named[issue] is not none and @named[issue] is not none }
+}
+
+fn Transfer.changes(self, givers: Statements) -> List<Change> {
+  arriving: Held = List.filled_by(@named.size, issue => {
+    if @named[issue] is not none and givers.get(@journal) is some(had) {
+      had.held[issue]
+    } else {
+      none
+    }
+  })
+
+  given = Change {
+    library: @giver,
+    journal: @journal,
+    is_arrival: false,
+    place: @place,
+    named: @named,
+  }
+
+  [given, Change { ..given, library: @receiver, is_arrival: true, named: arriving }]
+}
+
+fn draw_statements(journals: [Periodical]) -> Statements {
+  Map.of(draw_some(journals), journal => {
+    (journal.key, cataloger.draw(journal, longest_range: 40, may_have_notes: true))
+  })
+}
+
+fn Catalog.draw_library(
+  edit self,
+  code: Text,
+  statements: Statements,
+  journals: [Periodical],
+  own: [Change],
+) {
   style = Style {
     words: sim.one_of(Wording.all),
     lists_lacking: one_in(2),
     shows_years: one_in(2),
     shows_dates: one_in(3),
   }
-
-  statements = Map.of(draw_some(journals), journal => {
-    (journal.key, cataloger.draw(journal, longest_range: 40, may_have_notes: true))
-  })
 
   // Journals are reported, and added to the file, in the order that the lists first name them.
   var revised = Map<Text, Text>()
