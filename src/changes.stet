@@ -15,7 +15,7 @@ pub data Change {
   library: Text,
   journal: Text,
   issues: Text,
-  handover: Handover? = none,  // Only the two halves of a transfer have one.
+  handover: Frozen<Handover>? = none,  // The two halves of a transfer share one.
 }
 
 // `runs` has those of a transfer's issues that the giver holds, with the giver's notes.

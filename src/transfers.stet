@@ -65,7 +65,7 @@ fn Transfer.halves(self, take runs: List<Run>) -> List<Change> {
     library: @giver,
     journal: @journal,
     issues: @issues,
-    handover: Handover { giver: @giver, receiver: @receiver, runs },
+    handover: Frozen.of(Handover { giver: @giver, receiver: @receiver, runs }),
   }
 
   [given, Change { ..given, direction: :arrival, library: @receiver }]
