@@ -25,7 +25,9 @@ pub fn Change.is_outgoing(self) -> Bool { @handover is not none and @direction =
 pub fn Change.is_incoming(self) -> Bool { @handover is not none and @direction == :arrival }
 
 // Returns a transfer's giver and receiver.
-fn Change.route(self) -> (Text, Text)? { @handover.map(handed => (handed.giver, handed.receiver)) }
+pub fn Change.route(self) -> (Text, Text)? {
+  @handover.map(handed => (handed.giver, handed.receiver))
+}
 
 pub fn parse(lists: [Source], direction: Direction) -> List<Change> {
   lists.flat_map(list => list.lines().map(line => {
@@ -50,15 +52,31 @@ fn Located.counted_runs(self) -> [Run] {
 
 pub data Outcome { held: Shelf, warnings: List<Text> }
 
+pub spec fn Change.counts(self, journal: Journal, issue: Int) -> Bool {
+  if @direction == :arrival and @handover is some(handed) {
+    outline.covers(handed.runs, issue)
+  } else {
+    statement.names(@issues, journal, issue)
+  }
+}
+
+pub spec fn Change.gives_note(self, journal: Journal, issue: Int, note: Text) -> Bool {
+  if @direction == :arrival and @handover is some(handed) {
+    outline.gives_note(handed.runs, issue, note)
+  } else {
+    statement.annotates(@issues, journal, issue, note)
+  }
+}
+
 pub spec fn lists(changes: [Change], direction: Direction, journal: Journal, issue: Int) -> Bool {
   any change in changes {
-    change.direction == direction and statement.names(change.issues, journal, issue)
+    change.direction == direction and change.counts(journal, issue)
   }
 }
 
 pub spec fn arrives_with(changes: [Change], journal: Journal, issue: Int, note: Text) -> Bool {
   any change in changes {
-    change.direction == :arrival and statement.annotates(change.issues, journal, issue, note)
+    change.direction == :arrival and change.gives_note(journal, issue, note)
   }
 }
 
@@ -79,6 +97,31 @@ pub spec fn is_revised(after: Shelf, before: Shelf, changes: [Change], journal: 
   }
 }
 
+// Two changes name one issue, one is from a transfer, and the other doesn't take the same route.
+pub spec fn have_clash(changes: [Change], journal: Journal) -> Bool {
+  any one in changes {
+    any other in changes {
+      one.handover is not none
+        and one.route() != other.route()
+        and any issue in 0..journal.issue_count() {
+          statement.names(one.issues, journal, issue)
+            and statement.names(other.issues, journal, issue)
+        }
+    }
+  }
+}
+
+// The handover has just the change's issues that are on the giver's shelf, with just their notes.
+pub spec fn Change.hands_over(self, held: Shelf, journal: Journal) -> Bool {
+  @handover is some(handed) and every issue in 0..held.size {
+    is_named = statement.names(@issues, journal, issue)
+    outline.covers(handed.runs, issue) == (is_named and held[issue] is not none)
+      and every note: Text {
+        outline.gives_note(handed.runs, issue, note) == (is_named and has_note(held[issue], note))
+      }
+  }
+}
+
 pub fn apply(before: Shelf, changes: [Change], journal: Journal) -> Outcome {
   require before.size == journal.issue_count()
   claim if succeeds { is_revised(result.held, before, changes, journal) }
@@ -86,12 +129,22 @@ pub fn apply(before: Shelf, changes: [Change], journal: Journal) -> Outcome {
     every change in changes { statement.is_readable(change.issues, journal) }
   }
 
-  // A change with a mistake in it is never skipped, and nothing else is refused.
-  claim succeeds == every change in changes { locate(change, journal) succeeds }
+  // A change with a mistake in it is never skipped. Nothing else is refused, but for a handover.
+  spec are_valid = (every change in changes { locate(change, journal) succeeds })
+    and not have_clash(changes, journal)
+  claim if succeeds { are_valid }
+  claim if are_valid and not (any change in changes { change.is_outgoing() }) { succeeds }
+
+  // A giver parts with just what its receivers get.
+  claim if succeeds {
+    every change in changes {
+      if change.is_outgoing() { change.hands_over(before, journal) }
+    }
+  }
 
   located = locate_all(changes, journal)
   check_for_clashes(located, journal)
-  check_handovers(located, before)
+  for each in located { each.check_handover(before) }
   arrivals = gather(located, :arrival, before.size)
   withdrawals = gather(located, :withdrawal, before.size)
 
@@ -146,7 +199,7 @@ fn is_shared_with_kept(issue: Size, kept: Shelf, journal: Journal) -> Bool {
 
 fn locate_all(changes: [Change], journal: Journal) -> List<Located> {
   claim succeeds == every change in changes { locate(change, journal) succeeds }
-  claim if succeeds { result.map(each => each.change) == changes }
+  claim if succeeds { identical(result.map(each => each.change), changes) }
   claim if succeeds {
     every each in result {
       statement.are_runs_of(each.runs, each.change.issues, journal)
@@ -175,21 +228,42 @@ fn locate(change: Change, journal: Journal) -> Located {
 
 // A giver's file may have been edited since its receivers' were saved. Parting with an issue or a
 // note that they didn't get would lose it.
-fn check_handovers(located: [Located], before: Shelf) {
-  for each in located {
-    handed = each.change.handover else continue
-    if each.change.is_outgoing() and handed.runs != outline.held_among(before, each.runs) {
-      fail Mistake("these issues have changed during the run").at(each.change.place)
-    }
+fn Located.check_handover(self, before: Shelf) {
+  claim if not @change.is_outgoing() { succeeds }
+  claim if succeeds and @change.is_outgoing() {
+    @change.handover is some(given) and outline.are_held_among(given.runs, before, @runs)
+  }
+
+  handed = @change.handover else return
+  if @change.is_outgoing() and handed.runs != outline.held_among(before, @runs) {
+    fail Mistake("these issues have changed during the run").at(@change.place)
   }
 }
 
 // Only transfers along the same route may name a transfer's issues.
 fn check_for_clashes(located: [Located], journal: Journal) {
+  claim fails == any one in located { one.clashes(located, journal) }
+
   var mistakes = List<Mistake>()
-  for route in Set.of(located.filter_map(each => each.change.route())) {
+  routes = Set.of(located.filter_map(each => each.change.route())).keys()
+  prove every one in located {
+    if one.change.route() is some(taken) { routes.has(taken) }
+  }
+
+  for done, route in routes {
+    invariant mistakes.is_empty() == every one in located {
+      not (one.clashes(located, journal)
+        and any earlier in routes[..done] { one.change.route() == earlier })
+    }
+
     rivals = rivals_of(route, located, journal.issue_count())
-    for each in located {
+    spec was_clear = mistakes.is_empty()
+    for at, each in located {
+      invariant mistakes.is_empty()
+        == (was_clear and every one in located[..at] {
+          not (one.clashes(located, journal) and one.change.route() == route)
+        })
+
       if each.change.route() != route { continue }
       (issue, rival) = first_clash(each.runs, rivals) else continue
       (name, other) = (statement.issue_name(journal, issue), located[rival].change)
@@ -201,8 +275,23 @@ fn check_for_clashes(located: [Located], journal: Journal) {
   if not mistakes.is_empty() { fail Mistakes { all: mistakes } }
 }
 
+spec fn Located.clashes(self, located: [Located], journal: Journal) -> Bool {
+  @change.handover is not none and any issue in 0..journal.issue_count() {
+    outline.covers(@runs, issue) and any other in located {
+      other.change.route() != @change.route() and outline.covers(other.runs, issue)
+    }
+  }
+}
+
 // For each issue, returns the position of a change that names it and doesn't take this route.
 fn rivals_of(route: (Text, Text), located: [Located], issue_count: Size) -> List<Size?> {
+  claim result.size == issue_count
+  claim every issue in 0..issue_count {
+    (result[issue] is not none) == any each in located {
+      each.change.route() != route and outline.covers(each.runs, issue)
+    }
+  }
+
   var rivals: List<Size?> = List.filled(issue_count, none)
   for at, each in located {
     if each.change.route() == route { continue }
@@ -214,6 +303,9 @@ fn rivals_of(route: (Text, Text), located: [Located], issue_count: Size) -> List
 
 // Returns the first of these issues that has a rival, and that rival.
 fn first_clash(runs: [Run], rivals: [Size?]) -> (Size, Size)? {
+  claim (result is not none)
+    == any issue in 0..rivals.size { outline.covers(runs, issue) and rivals[issue] is not none }
+
   for run in runs {
     for issue in run.issues.start..run.issues.end {
       if rivals[issue] is some(rival) { return (issue, rival) }
@@ -227,14 +319,14 @@ fn gather(located: [Located], direction: Direction, issue_count: Size) -> Shelf 
   claim result.size == issue_count
   claim every issue in 0..issue_count {
     (result[issue] is not none) == any each in located {
-      each.change.direction == direction and outline.covers(each.runs, issue)
+      each.change.direction == direction and outline.covers(each.counted_runs(), issue)
     }
   }
 
   claim every issue in 0..issue_count {
     every note: Text {
       has_note(result[issue], note) == any each in located {
-        each.change.direction == direction and outline.gives_note(each.runs, issue, note)
+        each.change.direction == direction and outline.gives_note(each.counted_runs(), issue, note)
       }
     }
   }

@@ -69,10 +69,31 @@ fn apply(files: [cli.File], options: Apply) {
   claim before save(_, _, _, _) { revision.revise_all returned _ }
 
   // A file is saved with all the changes for the library that it named when it was first read.
+  // A giver's may be saved before that with just what it receives.
   claim before save(file, own, _, _) {
     any revision.assign(all, parsed) returned _ {
       any at in 0..min(files.size, parsed.size) {
-        identical(file, files[at]) and own == revision.changes_for(parsed[at], all)
+        whole = revision.changes_for(parsed[at], all)
+        identical(file, files[at]) and (own == whole or own == changes_before_giving(whole))
+      }
+    }
+  }
+
+  // A second save is told only of what the first made of the same file.
+  claim before save(file, _, _, earlier) {
+    earlier is none
+      or any save(same, _, _, _) returned first { identical(same, file) and earlier == first }
+  }
+
+  // No issue leaves a giver's file until every receiver's has been saved.
+  claim before save(_, own, _, _) {
+    if is_giver(own) {
+      any revision.assign(all, _) returned _ {
+        every change in all {
+          if change.is_incoming() {
+            any save(_, done, _, _) returned _ { done.has(change) }
+          }
+        }
       }
     }
   }
@@ -97,9 +118,15 @@ fn apply(files: [cli.File], options: Apply) {
     + changes.parse(read_sources(options.withdrawals), :withdrawal)
   moved =
     transfers.as_changes(transfers.parse(read_sources(options.transfers)), libraries, histories)
-  assigned = revision.assign(listed + moved, libraries)
+  requested = listed + moved
+  assigned = revision.assign(requested, libraries)
   planned = revision.revise_all(libraries, assigned, histories)
   if options.dry_run { return report(planned) }
+  prove every change in requested {
+    any own in assigned {
+      any mine in own { identical(mine, change) }
+    }
+  }
 
   // Nothing is printed between saves, since a closed pipe would end the program there.
   var saved = List.filled(files.size, List<Revision>())
@@ -119,12 +146,50 @@ fn save_all(
   histories: Histories,
   edit saved: [List<Revision>],
 ) {
+  require assigned.size == files.size, saved.size == files.size
+  require every revisions in saved { revisions.is_empty() }
+
   for at, file in files {
+    invariant every done in 0..at {
+      changes_before_giving(assigned[done]).is_empty() or any save(_, own, _, _) returned _ {
+        identical(own, changes_before_giving(assigned[done]))
+      }
+    }
+
+    invariant every index in 0..files.size {
+      every revised in saved[index] {
+        any save(same, _, _, _) returned first {
+          identical(same, files[index]) and revised == first
+        }
+      }
+    }
+
     early = changes_before_giving(assigned[at])
     if not early.is_empty() { saved[at].push(save(file, early, histories, none)) }
   }
 
+  prove every at in 0..files.size {
+    every change in assigned[at] {
+      if change.is_incoming() {
+        any save(_, done, _, _) returned _ { done.has(change) }
+      }
+    }
+  }
+
   for at, file in files {
+    invariant every done in 0..at {
+      not is_giver(assigned[done])
+        or any save(_, own, _, _) returned _ { identical(own, assigned[done]) }
+    }
+
+    invariant every index in at..files.size {
+      every revised in saved[index] {
+        any save(same, _, _, _) returned first {
+          identical(same, files[index]) and revised == first
+        }
+      }
+    }
+
     if not is_giver(assigned[at]) { continue }
     revised = save(file, assigned[at], histories, saved[at].first())
     saved[at].retain(earlier => earlier.original != revised.original)
@@ -135,6 +200,9 @@ fn save_all(
 fn is_giver(own: [Change]) -> Bool { own.any(change => change.is_outgoing()) }
 
 fn changes_before_giving(own: [Change]) -> List<Change> {
+  claim every change in result { own.has(change) and not change.is_outgoing() }
+  claim result == own or any change in own { change.is_outgoing() }
+
   if is_giver(own) { own.filter(change => change.is_incoming()) } else { own }
 }
 
@@ -177,6 +245,9 @@ fn save(file: cli.File, own: [Change], histories: Histories, earlier: Revision?)
 // If nobody has changed a file between its two saves, the second starts again from the original.
 // That makes one revision of it, which is the one that a dry run shows.
 fn text_to_revise(found: Str, earlier: Revision?) -> Text {
+  // Nobody else's edit is ever dropped.
+  claim result == found or (earlier?.text == found and earlier?.original == result)
+
   if earlier is some(first) and first.text == found { first.original } else { found }
 }
 

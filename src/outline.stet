@@ -169,7 +169,17 @@ pub fn compress(held: Shelf, part: Stretch) -> List<Run> {
 
 // Returns runs of the named issues that are held, with the notes that they have on the shelf.
 pub fn held_among(held: Shelf, named: [Run]) -> List<Run> {
+  claim are_held_among(result, held, named)
+
   named.flat_map(run => compress(held, run.issues))
+}
+
+pub spec fn are_held_among(runs: [Run], held: Shelf, named: [Run]) -> Bool {
+  every issue in 0..held.size {
+    covers(runs, issue) == (covers(named, issue) and held[issue] is not none) and every note: Text {
+      gives_note(runs, issue, note) == (covers(named, issue) and has_note(held[issue], note))
+    }
+  }
 }
 
 pub spec fn describes(run: Run, held: Shelf, part: Stretch) -> Bool {

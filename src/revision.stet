@@ -24,7 +24,7 @@ pub data Revision {
 
 // Returns the changes for each file, in the files' order.
 pub fn assign(all: [Change], files: [Holdings]) -> List<List<Change>> {
-  claim if succeeds { result == files.map(file => changes_for(file, all)) }
+  claim if succeeds { identical(result, files.map(file => changes_for(file, all))) }
 
   // No change is dropped, or made in two files.
   claim succeeds
@@ -44,7 +44,8 @@ pub fn assign(all: [Change], files: [Holdings]) -> List<List<Change>> {
 
   for at, change in all {
     invariant by_library.size == files.size and every index, entry in by_library.entry_list() {
-      entry.key == files[index].library and entry.value == changes_for(files[index], all[..at])
+      entry.key == files[index].library
+        and identical(entry.value, changes_for(files[index], all[..at]))
     }
 
     invariant mistakes.is_empty() == every done in all[..at] {
@@ -100,11 +101,15 @@ pub fn revise_all(
 pub fn revise(file: Holdings, own: [Change], histories: Histories) -> Revision {
   proved require every change in own { change.library == file.library }
   claim if succeeds { is_revised_file(result.text, file, own, histories) }
+  claim if succeeds { result.original == file.text }
 
   var rewrites = List<Rewrite>(), warnings = List<Text>()
   var mistakes = mistyped_keys(file, own, histories)
   groups = own.group_by(change => change.journal)
-  prove every key, group in groups { group == own.filter(change => change.journal == key) }
+  prove every key, group in groups {
+    identical(group, own.filter(change => change.journal == key))
+  }
+
   prove every key, group in groups { group[0].journal == key and own.has(group[0]) }
   for _, group in groups {
     invariant every done in rewrites {
@@ -219,6 +224,12 @@ fn revise_statement(
 
 // Returns what the library holds of one journal.
 pub fn shelf_of(file: Holdings, key: Text, histories: Histories) -> Shelf {
+  claim if succeeds {
+    histories.journals.get(key) is some(known)
+      and describes(statement_in(file, key), known, result)
+      and not is_wrapped(file, key, histories)
+  }
+
   journal = histories.journal(key)
   check_is_on_one_line(file, key, histories)
   entry = file.entries.get(key) else return List.filled(journal.issue_count(), none)

@@ -1,12 +1,15 @@
 // Lists of transfers, and the withdrawal and the arrival that each one counts as.
+part terms/transfers
+
 import ./changes { Change, Handover }
 import ./history { Histories }
 import ./holdings { Holdings }
+import ./journal { Journal }
 import ./mistake { Mistake, Mistakes }
 import ./outline { Run }
 import ./revision
 import ./source { Source }
-import ./statement
+import ./statement { annotates, names }
 
 // One line of a list. `issues` is written as a statement is.
 pub data Transfer { place: Text, giver: Text, receiver: Text, journal: Text, issues: Text }
@@ -22,22 +25,58 @@ pub fn parse(lists: [Source]) -> List<Transfer> {
 
 // Returns a withdrawal and an arrival for each transfer, in the lists' order.
 pub fn as_changes(all: [Transfer], files: [Holdings], histories: Histories) -> List<Change> {
+  claim if succeeds { are_halves(result, all, files, histories) }
+
   check_all(all, files, histories)
 
-  // A giver's statement is expanded once, however many lines take from it.
+  handed = find_handed(all, files, histories)
+  moved = all.flat_map(transfer => transfer.halves(handed[transfer]))
+  prove every transfer in all {
+    any change in moved { change.is_outgoing() and transfer.has_half(change) }
+  }
+
+  prove every transfer in all {
+    any change in moved { change.is_incoming() and transfer.has_half(change) }
+  }
+
+  moved
+}
+
+// A giver's statement is expanded once, however many lines take from it.
+fn find_handed(
+  all: [Transfer],
+  files: [Holdings],
+  histories: Histories,
+) -> Map<Transfer, List<Run>> {
+  claim if succeeds {
+    every transfer, runs in result { transfer.takes(runs, files, histories) }
+  }
+
   var handed = Map<Transfer, List<Run>>()
   for (giver, key), group in all.group_by(transfer => (transfer.giver, transfer.journal)) {
+    invariant every done, runs in handed { done.takes(runs, files, histories) }
+
     journal = histories.journal(key)
     held = revision.shelf_of(file_of(giver, files), key, histories)
     for transfer in group {
-      handed[transfer] = outline.held_among(held, statement.named_runs(transfer.issues, journal))
+      invariant every done, runs in handed { done.takes(runs, files, histories) }
+
+      prove transfer.giver == giver and transfer.journal == key
+      runs = outline.held_among(held, statement.named_runs(transfer.issues, journal))
+      prove transfer.takes(runs, files, histories)
+      handed[transfer] = runs
     }
   }
 
-  all.flat_map(transfer => transfer.halves(handed[transfer]))
+  handed
 }
 
 fn check_all(all: [Transfer], files: [Holdings], histories: Histories) {
+  claim succeeds == every transfer in all { transfer.check(files, histories) succeeds }
+  claim if succeeds {
+    every transfer in all { transfer.giver != transfer.receiver }
+  }
+
   var mistakes = List<Mistake>()
   for transfer in all {
     transfer.check(files, histories) catch e { mistakes.push(e.at(transfer.place)) }

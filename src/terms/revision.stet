@@ -35,7 +35,7 @@ spec fn are_replacements(
     }
 }
 
-spec fn statement_in(file: Holdings, key: Text) -> Text {
+pub spec fn statement_in(file: Holdings, key: Text) -> Text {
   file.entries.get(key)?.statement else "none"
 }
 
@@ -50,8 +50,8 @@ spec fn is_wrapped(file: Holdings, key: Text, histories: Histories) -> Bool {
 }
 
 // A journal with no history has no revision. Nor has one whose statement is wrapped, or with a
-// statement or a change that can't be read.
-spec fn is_revised_statement(
+// statement or a change that can't be read, or with changes that clash.
+pub spec fn is_revised_statement(
   after: Text,
   file: Holdings,
   key: Text,
@@ -65,6 +65,7 @@ spec fn is_revised_statement(
     and is_readable(before, journal)
     and is_readable(after, journal)
     and (every change in group { is_readable(change.issues, journal) })
+    and not changes.have_clash(group, journal)
     and follows_changes(after, before, group, journal)
 }
 
@@ -78,7 +79,7 @@ spec fn follows_changes(after: Text, before: Text, group: [Change], journal: Jou
 
 // The issue is held afterward if it was held or has arrived, and isn't withdrawn. It then has just
 // the notes that it had, or if it's new, those that it arrived with.
-spec fn is_right_about(
+pub spec fn is_right_about(
   issue: Int,
   after: Text,
   before: Text,
