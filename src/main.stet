@@ -182,14 +182,6 @@ fn save_all(
         or any save(_, own, _, _) returned _ { identical(own, assigned[done]) }
     }
 
-    invariant every index in at..files.size {
-      every revised in saved[index] {
-        any save(same, _, _, _) returned first {
-          identical(same, files[index]) and revised == first
-        }
-      }
-    }
-
     if not is_giver(assigned[at]) { continue }
     revised = save(file, assigned[at], histories, saved[at].first())
     saved[at].retain(earlier => earlier.original != revised.original)

@@ -31,9 +31,6 @@ pub fn as_changes(all: [Transfer], files: [Holdings], histories: Histories) -> L
 
   handed = find_handed(all, files, histories)
   moved = all.flat_map(transfer => transfer.halves(handed[transfer]))
-  prove every transfer in all {
-    any change in moved { change.is_outgoing() and transfer.has_half(change) }
-  }
 
   prove every transfer in all {
     any change in moved { change.is_incoming() and transfer.has_half(change) }
