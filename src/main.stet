@@ -79,6 +79,13 @@ fn apply(files: [cli.File], options: Apply) {
     }
   }
 
+  // Those changes include the transfers, as worked out from the same reading of the files.
+  claim before revision.assign(all, parsed) {
+    any transfers.as_changes(_, same, _) returned halves {
+      identical(same, parsed) and every change in halves { all.has(change) }
+    }
+  }
+
   // A second save is told only of what the first made of the same file.
   claim before save(file, _, _, earlier) {
     earlier is none
