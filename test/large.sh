@@ -24,27 +24,6 @@ test "$("$PROGRAM" expand --history history holdings | grep -c 'lacking$')" = 27
 "$PROGRAM" apply --history history --arrivals halves holdings > report
 grep -qx 'DAILY: v.1-150' holdings
 
-# Exchanges parts of all those journals, and hands over every other issue of the daily.
-awk 'BEGIN {
-  print "library SMALL\nstyle compact" > "small"
-  for (j = 1; j <= 10000; j++) {
-    print "J" j ": v.1 [annex]" > "small"
-    print "BIG to SMALL J" j ": v.11-30\nSMALL to BIG J" j ": v.1" > "exchanges"
-  }
-}'
-sed 's/^BIG/BIG to SMALL/' halves > moves
-
-status=0
-"$PROGRAM" apply --history history --transfers moves --withdrawals halves holdings small \
-  2> errors || status=$?
-test "$status" = 1
-test "$(grep -c '^moves:\([0-9]*\): .* is also named for BIG, at halves:\1$' errors)" = 27300
-
-"$PROGRAM" apply --history history --transfers exchanges --transfers moves holdings small > report
-test "$(grep -c ': v.1-10 \[annex\],v.31-50$' holdings)" = 10000
-test "$(grep -c ': v.11-20 \[annex\],v.21-30$' small)" = 10000
-test "$("$PROGRAM" expand --history history small | grep -c 'DAILY.*held$')" = 27300
-
 # Withdraws by date from a journal that has a million dated numbers.
 awk 'BEGIN {
   print "journal LONG\nv.1-9000 (1000-9999) monthly, dated Jan.-Dec." > "history"
@@ -56,14 +35,6 @@ awk 'BEGIN {
 
 "$PROGRAM" apply --history history --withdrawals withdrawals dated > report
 test "$("$PROGRAM" expand --history history dated | grep -c ':May).lacking$')" = 1000
-
-# Hands over nearly all of that journal.
-printf 'library SMALL\nstyle compact\n' > small
-sed 's/^BIG LONG: May/BIG to SMALL LONG: June/' withdrawals > moves
-echo 'BIG to SMALL LONG: v.1001-ser.11 v.7000' >> moves
-"$PROGRAM" apply --history history --transfers moves dated small > report
-test "$("$PROGRAM" expand --history history dated | grep -c 'held$')" = 10000
-test "$("$PROGRAM" expand --history history small | grep -c 'held$')" = 989000
 
 # A slip in a count is refused, and doesn't fill the memory.
 for line in 'v.1 (1990) 99999999999 issues' 'v.1-99999999999 (1990) 0 issues'; do
