@@ -6,6 +6,11 @@ Each says what the program does today, and then the alternative.
    saved in one step, so receivers are saved first, and running the same command again finishes the
    job. Until then, the giver could hand the issue to someone else too. Preventing that would take a
    record of unfinished runs, in a file of the program's own.
+2. **Do members who share libraries' files also share a history that they may write?** Runs with
+   transfers take turns by locking the files that they're given and may write. Saving a library's
+   file ends its lock, so only a history covers the time between an exchange's two saves. Without
+   one, a second run that moves the same issues just then could double or lose them. A lock file
+   would close that gap, but the program may only touch the files that it's given.
 
 ## Rules that must always hold
 1. My revised statement names exactly the issues that I had, plus arrivals, minus withdrawals.
@@ -91,10 +96,12 @@ Each says what the program does today, and then the alternative.
 - `expand` lists from a statement's first held issue to its last, so it leaves out what's lacking
   before or after those.
 - Each file is saved whole or not at all, but a crash can come between two files.
-- Saving replaces a file, even one that's marked read-only. A symbolic link leads to the new file,
-  but another hard link keeps the old one.
+- Saving replaces a file, and is refused if the user may not write it. A symbolic link leads to the
+  new file, but another hard link keeps the old one.
 - A file that's edited during a run is revised as it is when its turn comes to be saved. If it then
   has a mistake or is another library's, it's left alone, and the run exits with 3.
 - A transfer hands over what the giver held when the run read its file. If an edit then changes
   which of those issues it holds, or their notes, its file is left alone and the run exits with 3.
   The receiver keeps what it was given.
+- If a file is changed between its two saves, the report shows each save, and what arrived in the
+  first gets the warning that it's already held.

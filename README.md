@@ -1,8 +1,8 @@
 # holdings
 
-Works received and withdrawn issues into libraries' statements of which journal volumes they own.
-It expands each affected statement into issues, applies the changes, and compresses it again in
-that library's style, splitting and joining ranges around the catalogers' notes.
+Works received, withdrawn and transferred issues into libraries' statements of which journal volumes
+they own. It expands each affected statement into issues, applies the changes, and compresses it
+again in that library's style, splitting and joining ranges around the catalogers' notes.
 
 ## Running it
 
@@ -35,7 +35,7 @@ issue, `held` or `lacking`, and any notes, with tabs between them.
 | 0 | Done, perhaps with warnings on standard error. |
 | 1 | The input has mistakes, which are listed. No file was changed. |
 | 2 | The command line is wrong, or a file can't be read. No file was changed. |
-| 3 | A file couldn't be saved. Earlier ones were, and the same command can be run again to finish. |
+| 3 | A file couldn't be saved. Others may have been, and the same command can be run again to finish. |
 | 101 | The report couldn't be printed, or the program has a bug. Files may have been saved. |
 
 ## The files
@@ -123,6 +123,28 @@ If any issue of either volume is still held after the run, that line gets a warn
 
 To keep that issue, withdraw `v.11:no.2-12` instead.
 
+### Transfers
+`apply` takes `--transfers FILE`, with or without the other lists. Each line has the giver, `to`, the
+receiver, a journal, and issues written as in a withdrawal.
+
+    MAR to QUAY JES: v.3-5
+
+Each of those issues that the giver holds is withdrawn there, and arrives at the receiver with the
+notes that it had. A receiver that already holds it keeps its own notes, with a warning. An issue
+that the giver doesn't hold gets a warning, and doesn't arrive.
+
+Whatever is a mistake in a withdrawal is one in a transfer, for both its libraries, and so is a
+transfer from a library to itself. No other line of any list may name one of a transfer's issues for
+either library, held or not, unless it's a transfer with the same giver and receiver:
+
+    moves.txt:1: v.5:no.1 (1994) is also named for MAR, at out.txt:1
+
+Receivers' files are saved before givers', and one that's both is saved twice. So **a run that's cut
+short can leave issues in both statements.** Run the same command again to finish it.
+
+Runs with transfers wait for each other, by locking the libraries' files and the histories. A history
+is never changed, and isn't locked if you may not write it. NOTES.md says what that leaves open.
+
 ### Publishing histories
 
     journal JES Journal of Estuary Studies
@@ -196,11 +218,22 @@ The proofs begin once a text has been read into lines and ranges, and take that 
   have the same notes and together hold at least as many issues as it has. Listing gaps changes
   neither which issues are held nor their notes.
 
+**Proved,** of transfers, for the statements as the run first reads them:
+- An issue that a transfer names isn't in the giver's revised statement. It's in the receiver's
+  exactly if either library held it, whatever else the lists have. It keeps the receiver's notes if
+  it was there already, and otherwise has exactly the giver's.
+- An issue that's new to a library, and isn't among its arrivals, was held by a library that
+  transferred it there.
+- A transfer from a library to itself is refused. So is one whose issues another line names for
+  either library, unless that line has the same giver and receiver.
+
 **Proved,** of files:
 - A statement is replaced only if its issues change. Every other byte of the file stays, and a new
   journal's line goes at the end.
-- What's saved is the revision of what the file held when it was read for saving. A run that
-  succeeds has saved the file of every library that has a change, unless it's a dry run.
+- What's saved is the revision of what the file held when it was read for saving. If that's just
+  what this run's first save left, it's the revision of the original that that save reported.
+- A run that succeeds has saved the file of every library that has a change, unless it's a dry run.
+- No issue is taken from a giver's file until every receiver's has been saved with what it gets.
 - A file is never saved with a change to a statement whose next line has a key that has no history
   and looks like a continuation.
 - A dry run saves nothing, and nothing is saved until the step that works out every file's revision
@@ -209,11 +242,13 @@ The proofs begin once a text has been read into lines and ranges, and take that 
 **Checked on every run:** the wording isn't proved, so each revised statement is read back before
 it's printed or saved, and the program stops unless it gives the same issues and notes. The proof
 that a saved statement names the old issues plus arrivals minus withdrawals, with their notes, rests
-on that check. src/terms/revision.stet has the whole rule.
+on that check, as do those about the two statements in a transfer. src/terms/revision.stet and
+src/terms/transfers.stet have the whole rules.
 
 **Only tested:**
-- Reading: the grammar of statements; dividing files and lists into libraries, journals, arrivals
-  and withdrawals; and turning a history's lines into volumes, years, dates and exceptions.
+- Reading: the grammar of statements; dividing files and lists into libraries, journals, arrivals,
+  withdrawals and transfers; and turning a history's lines into volumes, years, dates and
+  exceptions.
 - That a whole statement means the same by dates as by numbers; which end a date in parentheses is
   for; the dates of unpublished numbers; and that dating more lines never gives a date that stands
   alone another meaning.
@@ -225,11 +260,12 @@ on that check. src/terms/revision.stet has the whole rule.
   into the same lines when it's next read.
 - That valid input is accepted, that doubtful input is refused, and that the program doesn't panic.
 - Warnings, the printed report, exit codes and the rows of `expand`.
+- That a file which is saved twice ends up as a dry run shows it.
 - Surviving crashes, simultaneous runs and an edit to a file during a run. An editor doesn't wait
   its turn as another run does, so what it saves just as the new file is being written is lost.
 
 Whole runs are compared with a separate model, in src/model, on generated catalogs. Those have
-several libraries and journals, every style, overlapping changes, issues with several notes, shared
-issues, suspensions, double and skipped volumes, continuous numbering, `so far`, months and seasons.
-Revising 10,000 journals of 50 years each takes about a second and 260 MB, or 80 MB more if they're
-all dated.
+several libraries and journals, every style, overlapping changes, transfers, issues with several
+notes, shared issues, suspensions, double and skipped volumes, continuous numbering, `so far`, months
+and seasons. Revising 10,000 journals of 50 years each takes about a second and 275 MB, or 80 MB more
+if they're all dated. Exchanging parts of them all with another library takes about 2.5 s and 340 MB.
