@@ -180,6 +180,7 @@ is never changed, and isn't locked if you may not write it. NOTES.md says what t
 
 ## What's proved, and what isn't
 The proofs begin once a text has been read into lines and ranges, and take that reading as right.
+They also assume that the run has gathered the lines of all your lists, which is only tested.
 
 **Proved,** of a journal's numbering:
 - A number that's recorded as unpublished is in no issue, and numbers that are recorded as combined
@@ -218,26 +219,28 @@ The proofs begin once a text has been read into lines and ranges, and take that 
   have the same notes and together hold at least as many issues as it has. Listing gaps changes
   neither which issues are held nor their notes.
 
-**Proved,** of transfers, for the statements as the run first reads them:
-- An issue that a transfer names isn't in the giver's revised statement. It's in the receiver's
-  exactly if either library held it, whatever else the lists have. It keeps the receiver's notes if
-  it was there already, and otherwise has exactly the giver's.
+**Proved,** of transfers, if nothing else changes the libraries' files during the run:
+- An issue that a transfer names isn't in the giver's revised statement. It's in the receiver's if
+  either library held it, and not otherwise. It keeps the receiver's notes if it was there already,
+  and otherwise has exactly the giver's.
 - An issue that's new to a library, and isn't among its arrivals, was held by a library that
   transferred it there.
 - A transfer from a library to itself is refused. So is one whose issues another line names for
-  either library, unless that line has the same giver and receiver.
+  either library, unless that line is a transfer with the same giver and receiver.
 
 **Proved,** of files:
 - A statement is replaced only if its issues change. Every other byte of the file stays, and a new
   journal's line goes at the end.
-- What's saved is the revision of what the file held when it was read for saving. If that's just
-  what this run's first save left, it's the revision of the original that that save reported.
+- A file is read again when it's to be saved, and the changes are made to what it holds then.
 - A run that succeeds has saved the file of every library that has a change, unless it's a dry run.
-- No issue is taken from a giver's file until every receiver's has been saved with what it gets.
+- No transferred issue leaves a giver's file until every receiver's is saved with what it gets.
 - A file is never saved with a change to a statement whose next line has a key that has no history
   and looks like a continuation.
-- A dry run saves nothing, and nothing is saved until the step that works out every file's revision
-  has succeeded.
+- A dry run saves nothing. Any other run saves nothing until its check of the changes has passed.
+
+If a library both gives and receives in one run, its file is saved twice. Unless it's edited in
+between, the second save starts over from a copy of the original file. The rules about transfers and
+files assume that this copy is right, which is only tested.
 
 **Checked on every run:** the wording isn't proved, so each revised statement is read back before
 it's printed or saved, and the program stops unless it gives the same issues and notes. The proof
@@ -260,9 +263,11 @@ src/terms/transfers.stet have the whole rules.
   into the same lines when it's next read.
 - That valid input is accepted, that doubtful input is refused, and that the program doesn't panic.
 - Warnings, the printed report, exit codes and the rows of `expand`.
+- That the check before saving covers every file, so that a mistake anywhere changes none.
 - That a file which is saved twice ends up as a dry run shows it.
-- Surviving crashes, simultaneous runs and an edit to a file during a run. An editor doesn't wait
-  its turn as another run does, so what it saves just as the new file is being written is lost.
+- Surviving crashes, simultaneous runs and an edit to a file during a run. What an editor saves just
+  as the new file is being written is lost. And if a transferred issue is withdrawn between its
+  receiver's two saves, the second save puts it back. That's a bug, which REVIEWS.md describes.
 
 Whole runs are compared with a separate model, in src/model, on generated catalogs. Those have
 several libraries and journals, every style, overlapping changes, transfers, issues with several
