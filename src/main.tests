@@ -614,6 +614,65 @@ test "a mistake in a transfer leaves both files alone" with scenarios {
   })
 }
 
+const monthly = "v.7-12 (1996-2001) monthly, combining 7/8, dated Jan.-Dec."
+
+fn volume_or_issue(date: Str, volume: Str, issue: Str) -> Text {
+  "'{volume}, {date}' could mean just {issue} or all of {volume}, so give the issue by its number\n"
+}
+
+test "a volume, a comma and one of its dates is refused in every list" with scenarios {
+  (list, lines, reason) = each(
+    (
+      "withdrawals",
+      "MAR JES: vol. 7, Mar. 1996",
+      "list:1: {volume_or_issue("1996:Mar.", "v.7", "v.7:no.3")}",
+    ),
+    (
+      "arrivals",
+      "MAR JES: v.11\nMAR JES: v.7-v.8, Mar.-June 1997 [torn]",
+      "list:2: {volume_or_issue("1997:Mar.", "v.8", "v.8:no.3")}",
+    ),
+    (
+      "transfers",
+      "MAR to QUAY JES: v.7 (1996), 1996:July/Aug.",
+      "list:1: {volume_or_issue("1996:July/Aug.", "v.7", "v.7:no.7/8")}",
+    ),
+  )
+
+  with_members("compact\nJES: v.7-9, v.7:no.5 [torn]", "compact", "", () => {
+    before = both_files()
+    write_file("list", lines)
+    expect run_command("apply --history h --{list} list mar quay")
+      == CommandResult { exit_code: 1, stderr: reason }
+    expect both_files() == before
+  })
+}
+
+test "a volume, a comma and one of its dates is refused after 'lacking'" with scenarios {
+  lines = "prose, lacking\nJES: volumes 7 to 9, lacking volume 8, March 1997"
+  with_members(lines, "compact", "", () => {
+    expect run_command("expand --history h mar") == CommandResult {
+      exit_code: 1,
+      stderr: "mar:3: {volume_or_issue("1997:Mar.", "v.8", "v.8:no.3")}",
+    }
+  })
+}
+
+test "a date may follow another volume, or its own after more than a comma" with scenarios {
+  (arrives, after) = each(
+    ("v.7, Mar. 1997", "v.7,v.8:no.3"),
+    ("v.7; Mar. 1996 [torn]", "v.7:no.1-2,v.7:no.3 [torn],v.7:no.4-12"),
+    (
+      "v.7 [annex], Mar. 1996 [torn]",
+      "v.7:no.1-2 [annex],v.7:no.3 [annex] [torn],v.7:no.4-12 [annex]",
+    ),
+    ("v.7, lacking Mar. 1996", "v.7:no.1-2,v.7:no.4-12"),
+    ("v.7-8, Mar. 1996 [torn]", "v.7:no.1-2,v.7:no.3 [torn],v.7:no.4-v.8"),
+  )
+
+  check_rewrite("compact", "none", after, arrives, published: monthly)
+}
+
 test "a transfer that's cut short is finished by running it again" with scenarios {
   watched = each("mar", "quay")
   with_tool(() => {
