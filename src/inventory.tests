@@ -2,7 +2,7 @@ import sim
 import ./model/almanac { Date }
 import ./model/cataloger
 import ./model/periodical
-import ./model/wording { Wording }
+import ./model/wording { End, Wording }
 import ./shelf { Shelf }
 import ./source { Source }
 
@@ -101,4 +101,47 @@ test "a date is accepted for just the numbers of a drawn journal that have it" (
         }
     }
   }
+}
+
+// Names the series too, so that it doesn't matter which one is in force.
+fn in_full(end: End) -> Text {
+  words = sim.one_of(Wording.all)
+  (if end.series() == :original { "o.s. " } else { words.series(end.series()) }) + words.end(end)
+}
+
+test "a date after a drawn volume is read as its number, unless it could be citing that volume" (
+  _run: u64,
+) {
+  set_time_limit(120s)
+  drawn = periodical.draw("J")
+  journal = journal_of(drawn.history)
+  names = drawn.numbers.map(each => in_full(:issue(each, each)))
+  (first, last) = (names[0], names[names.size - 1])
+  for at, number in drawn.numbers {
+    if number.dates.is_empty() { continue }
+    date = sim.one_of(number.dates)
+    if drawn.numbers.any(each => each.group != number.group and each.dates.has(date)) { continue }
+    written = sim.one_of(Wording.all).date(date, date)
+    own = drawn.numbers.filter(each => each.group == number.group)
+    cover = number.volume.series.compact + Wording.compact.end(:issue(own[0], own[own.size - 1]))
+    for near in drawn.numbers[max(at - 3, 0)..].first_items(7) {
+      is_whole = not periodical.one_in(4)
+      before = sim.one_of(["", "{first}-", "{first} [annex], ", "{first}-{last}, lacking "])
+        + in_full(if is_whole { :whole(near.volume) } else { :issue(near, near) })
+        + sim.one_of(["", " ({near.volume.years})"])
+      between = sim.one_of([",", ", ", " , ", "; ", " [annex], ", ", lacking ", " lacking "])
+      after = sim.one_of(["", "-{last}", " [torn]"])
+      text = "{before}{between}{written}{after}"
+      if is_whole and between.trim() == "," and own.any(each => each.volume == near.volume) {
+        expect complaint(text, journal).contains(" could mean just {cover} or ")
+      } else {
+        expect meaning(text, journal) == meaning("{before}{between}{names[at]}{after}", journal)
+      }
+    }
+  }
+}
+
+fn complaint(text: Str, journal: Journal) -> Text {
+  _ = statement.expand(text, journal) catch e { return e.message }
+  "accepted {text}"
 }
