@@ -31,6 +31,7 @@ Each says what the program does today, and then the alternative.
 10. A run never succeeds with a change to a statement whose next line continues it, by README.md's
     rule, and such a run changes no file.
 11. Whether I name an issue by its date or by its number, I end up with the same issues and notes.
+    The exception is a date that follows its own volume after just a comma, which is refused.
 12. Every date that the program writes or accepts for an issue is one that the history gives that
     issue.
 13. Adding valid dates to a history changes no statement's issues or notes. At most, a date that
@@ -38,6 +39,8 @@ Each says what the program does today, and then the alternative.
 14. An issue that I hand over ends up in the receiver's statement and not in mine. If it's new
     there, it has exactly the notes that it had with me.
 15. A transfer never gives a library an issue that the giver didn't hold.
+16. Citing an issue by its volume, a comma and its date never adds, removes or hands over the rest
+    of that volume.
 
 ## Other rules
 - The formats are plain text, without MARC.
@@ -74,6 +77,8 @@ Each says what the program does today, and then the alternative.
 - A date that an issue and an unpublished number both have is the issue's, if it's held, received or
   withdrawn by itself. As a range's end or after "lacking" it's a mistake, as is a date that only
   several unpublished numbers have.
+- A combined issue that two volumes share is in both, even if it never came out. So none of its
+  dates may follow either volume after just a comma.
 - A hyphen lists only months, so `dated spring-winter` is refused.
 - A change for a library whose file wasn't given is a mistake, and so are two files for one library.
 - A statement whose issues don't change keeps its wording. One that no change names isn't even

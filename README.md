@@ -104,6 +104,16 @@ A date that stands alone is looked for in every series. It doesn't change which 
 no bare number may follow it. It's a mistake if nothing has that date, or if more than one issue or
 unpublished number could be meant.
 
+**`vol. 7, Mar. 1996` is a mistake,** since it could mean one issue or all of volume 7. Write
+`v.7:no.3` or `Mar. 1996` for the issue. The rule is that a range which ends with a whole volume and
+has no note can't be followed, after just a comma, by a range that begins with a date standing alone
+for one of that volume's issues or unpublished numbers. It applies to statements and every list,
+after `lacking` too, and whether or not the second range has a note.
+
+The rule goes no further. With a semicolon, a note or `lacking` between them, they're two ranges, and
+the first takes in its whole volume. The same goes for a date in another volume (`v.7, Mar. 1997` or
+`v.7-8, Mar. 1996`), so a mistyped year or a missing `n.s.` isn't caught. Nor is `Mar. 1996, v.7`.
+
 What a statement lists as lacking stays lacking, whatever range or note comes later. So
 `v.1-12, lacking v.3; v.3-5 [annex]` doesn't hold v.3. After a `lacking`, a range with no note is
 refused as listed twice if it overlaps earlier ranges. The exception is one that overlaps them only
@@ -196,6 +206,8 @@ They also assume that the run has gathered the lines of all your lists, which is
 **Proved,** of dates, once the history's lists have given each number its own:
 - A date that's accepted alone names exactly the published issues that have it, and at most one. An
   issue that's to be held or withdrawn by itself is always found by a date that no other issue has.
+- A date that's read as following a whole volume after just a comma is refused if a published issue
+  of that volume has it. Noticing that it follows one is only tested.
 - A date that's accepted in parentheses for a published issue is one that its numbers have. For a
   whole volume, it's one of its first or last published issue.
 - A date that's chosen to be written for a range's end is one that the issue at that end has.

@@ -31,7 +31,11 @@ type Parser { tokens: Tokens, series: Series = :original, caption: Caption = :un
 
 // A date that stands in place of a number. If it's all of a range that isn't lacking, it can't mean
 // an unpublished one.
-pub data LoneDate { date: CoverDate, must_be_published: Bool }
+pub data LoneDate {
+  date: CoverDate,
+  must_be_published: Bool,
+  volume_before: Label?,  // A whole volume that only a comma separates from the date.
+}
 
 // `numbering_of` turns a date into the numbers that could have been written instead, so that no
 // later step can tell which was.
@@ -46,12 +50,16 @@ fn Parser.statement(
   numbering_of: fn(LoneDate) -> Point fails Mistake,
 ) -> List<Citation> {
   var citations = List<Citation>(), is_lacking = false
+  var volume_before: Label? = none
   loop {
-    citations.push(@range(is_lacking, numbering_of))
+    range = @range(is_lacking, volume_before, numbering_of)
+    volume_before = range.bare_volume_at_end()
+    citations.push(range)
     if @tokens.peek() == :end { return citations }
 
     if @tokens.eat(:semicolon) {
       is_lacking = false
+      volume_before = none
       @caption = :unknown
     } else if not @tokens.eat(:comma) and @tokens.peek() != :lacking {
       fail @tokens.expected(:end)
@@ -59,14 +67,21 @@ fn Parser.statement(
 
     if @tokens.eat(:lacking) {
       is_lacking = true
+      volume_before = none
       @caption = :unknown
     }
   }
 }
 
+// Returns the whole volume that ends the range, if no note follows it.
+fn Citation.bare_volume_at_end(self) -> Label? {
+  if @to.last.number is none and @notes.is_empty() { @to.last } else { none }
+}
+
 fn Parser.range(
   edit self,
   is_lacking: Bool,
+  volume_before: Label?,
   numbering_of: fn(LoneDate) -> Point fails Mistake,
 ) -> Citation {
   var shared_year: Year? = none
@@ -83,8 +98,8 @@ fn Parser.range(
   }
 
   must_be_published = start == finish and not is_lacking
-  var from = start.point(must_be_published, numbering_of)
-  var to = if start == finish { from } else { finish.point(must_be_published, numbering_of) }
+  var from = start.point(must_be_published, volume_before, numbering_of)
+  var to = if start == finish { from } else { finish.point(must_be_published, none, numbering_of) }
 
   // The parentheses after a range are for both its ends, unless the first end has its own.
   from.set_times(if early_times.is_empty() { times.first_items(1) } else { early_times }, :from)
@@ -127,11 +142,12 @@ End is Shown {
 fn End.point(
   self,
   must_be_published: Bool,
+  volume_before: Label?,
   numbering_of: fn(LoneDate) -> Point fails Mistake,
 ) -> Point {
   match self {
     :numbered(point) => point
-    :dated(date) => numbering_of(LoneDate { date, must_be_published })
+    :dated(date) => numbering_of(LoneDate { date, must_be_published, volume_before })
   }
 }
 

@@ -81,12 +81,30 @@ pub fn Journal.numbering_of(self, lone: LoneDate) -> Point {
     }
   }
 
+  // No issue is cited by its volume, a comma and its date.
+  claim if succeeds and lone.volume_before is some(volume) {
+    every issue in @issues { not (@is_under(issue, volume) and @bears(issue, lone.date)) }
+  }
+
   slots = @unit_dated(lone)
+  @check_volume_before(lone, slots)
   (some(from), some(to)) = (
     @slots_dated(slots, lone.date.first),
     @slots_dated(slots, lone.date.last),
   ) else panic("these numbers have the date")
   Point { first: @label_of(from.first), last: @label_of(to.last) }
+}
+
+// "vol. 7, Mar. 1996" is a common way to cite one issue, but as two ranges it's all of volume 7.
+fn Journal.check_volume_before(self, lone: LoneDate, slots: Stretch) {
+  volume = lone.volume_before else return
+  whole = @slots_of(volume)
+  if max(whole.start, slots.start) >= min(whole.end, slots.end) { return }
+  issue = style.name_of(Point { first: @label_of(slots.start), last: @label_of(slots.end - 1) })
+  fail Mistake(
+    "'{volume}, {lone.date}' could mean just {issue} or all of {volume}, "
+      + "so give the issue by its number"
+  )
 }
 
 // An issue doesn't win over an unpublished number where either could be meant. If it did, dating

@@ -9,6 +9,7 @@ import ./citation { Citation, LoneDate, Point }
 import ./mistake { Mistake }
 import ./numbering { Label, Series, Span }
 import ./outline { Stretch }
+import ./style
 
 pub data Volume {
   series: Series,

@@ -264,8 +264,4 @@ pub fn expands_to(text: Str, journal: Journal, held: Shelf) -> Bool {
 }
 
 // Names one issue, in a listing or a message.
-pub fn issue_name(journal: Journal, issue: Size) -> Text {
-  cover = journal.cover(issue)
-  plain = Style { wording: :compact, shows_years: true, shows_dates: true }
-  plain.clause(cover.first.series, [Citation { from: cover, to: cover }], [])
-}
+pub fn issue_name(journal: Journal, issue: Size) -> Text { style.name_of(journal.cover(issue)) }

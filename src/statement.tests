@@ -329,7 +329,7 @@ test "every rule applies to a date as it does to its number" {
 test "a date leaves the series in force, and passes on neither a caption nor its year" {
   expect by_number("Jan. 2003, v.1") == "v.1; n.s. v.5:no.1"
   expect by_number("n.s. v.3, May 1990, v.1") == "v.1:no.2; n.s. v.1-3/4"
-  for text in ["v.1, May 1990, 3", "v.1:no.1, May 1990-3", "v.1-1990:May, 3"] {
+  for text in ["v.2, May 1990, 3", "v.1:no.1, May 1990-3", "v.1-1990:May, 3"] {
     expect by_number(text) == "expected a volume, such as v.7, but found '3'"
   }
 

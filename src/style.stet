@@ -35,6 +35,12 @@ pub fn parse(text: Str) -> Style {
   style
 }
 
+// Words what's on a cover in the same way for every library.
+pub fn name_of(cover: Point) -> Text {
+  plain = Style { wording: :compact, shows_years: true, shows_dates: true }
+  plain.clause(cover.first.series, [Citation { from: cover, to: cover }], [])
+}
+
 // Words the part of a statement that's about one series.
 pub fn Style.clause(self, series: Series, held: [Citation], lacking: [Citation]) -> Text {
   text = @wording.series_prefix(series) + @list(held)

@@ -103,13 +103,15 @@ fn draw_words(journal: Periodical, ranges: [Range], gaps: [Range], may_have_date
   if ranges.is_empty() { return "none" }
   words = sim.one_of(Wording.all)
   var text = "", series = Series.original
-  for at, range in ranges + gaps {
+  all = ranges + gaps
+  for at, range in all {
     if at > 0 {
       text += if at == ranges.size { ", lacking " } else { ", " }
     }
 
     text += if may_have_dates and one_in(2) {
-      draw_dated(journal, range, edit series, words)
+      needs_number = at > 0 and at != ranges.size and could_cite(journal, all[at - 1], range.from)
+      draw_dated(journal, range, edit series, words, needs_number)
     } else {
       draw_numbered(range, edit series, words)
     }
@@ -142,11 +144,29 @@ fn draw_numbered(range: Range, edit series: Series, words: Wording) -> Text {
   text
 }
 
-// Either end may be a date alone, or have one in parentheses.
-fn draw_dated(journal: Periodical, range: Range, edit series: Series, words: Wording) -> Text {
-  ends = [range.from, range.to].map(end => {
-    draw_lone_date(journal, end, words)
-      else (enter(edit series, end.series(), words) + words.end(end))
+// After this range and a comma, the end's date alone could be citing an issue of the last volume.
+fn could_cite(journal: Periodical, previous: Range, end: End) -> Bool {
+  (:whole(volume), :issue(number, _)) = (previous.to, end) else return false
+  previous.notes.is_empty()
+    and journal.numbers.any(each => each.group == number.group and is_in(each, volume))
+}
+
+fn is_in(number: Number, named: Volume) -> Bool {
+  number.volume.series == named.series
+    and number.volume.number.first <= named.number.first <= number.volume.number.last
+}
+
+// Either end may have a date in parentheses, or be a date alone, unless the first `needs_number`.
+fn draw_dated(
+  journal: Periodical,
+  range: Range,
+  edit series: Series,
+  words: Wording,
+  needs_number: Bool,
+) -> Text {
+  ends = [(range.from, needs_number), (range.to, false)].map(((end, is_numbered)) => {
+    lone: Text? = if is_numbered { none } else { draw_lone_date(journal, end, words) }
+    lone else (enter(edit series, end.series(), words) + words.end(end))
   })
 
   opening = draw_time(journal, range.from, numbers_of(journal, range.from).first(), words)
@@ -174,11 +194,7 @@ fn draw_lone_date(journal: Periodical, end: End, words: Wording) -> Text? {
 fn numbers_of(journal: Periodical, end: End) -> List<Number> {
   match end {
     :issue(first, last) => [first, last]
-    :whole(named) => journal.numbers.filter(each => {
-      each.issue is not none
-        and each.volume.series == named.series
-        and each.volume.number.first <= named.number.first <= each.volume.number.last
-    })
+    :whole(named) => journal.numbers.filter(each => each.issue is not none and is_in(each, named))
   }
 }
 
