@@ -934,6 +934,18 @@ test "an edit between a file's two saves is kept, like any other" with scenarios
   })
 }
 
+test "an issue that's deleted between a file's two saves isn't put back" with scenarios {
+  with_tool(() => {
+    // There's nothing to delete until the first save, and an edit just before a rename is lost.
+    deleted: List<Text> = ["{marlow_head}K: volume 4 [torn]\n", after_exchange[1]]
+    outcomes = outcomes_of_interfering(exchange, () => {
+      write_file("mar", contents("mar").replace("volume 2 [annex], ", ""))
+    })
+
+    expect outcomes == [(0, after_exchange), (0, deleted), (0, after_exchange), (0, deleted)]
+  })
+}
+
 // Passes `scene` the names of the libraries' files, which are their codes, after the option for
 // any transfers.
 fn with_catalog(drawn: Catalog, scene: fn(Str)) {
