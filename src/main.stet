@@ -226,6 +226,15 @@ fn save(file: cli.File, own: [Change], histories: Histories, earlier: Revision?)
         and revision.is_revised_file(result, parsed, own, histories)
     }
 
+    // Once someone has changed what this run saved, the run only takes issues out of the file.
+    claim if succeeds
+        and earlier is some(first)
+        and contents?.utf8() is some(found)
+        and found != first.text {
+      holdings.parse(Source { name: file.text(), text: found }) returns parsed
+        and revision.only_withdraws(result, parsed, histories)
+    }
+
     text = contents?.utf8() else fail io.error(file.path(), :changed)
     current = holdings.parse(Source { name: file.text(), text: text_to_revise(text, earlier) })
     if own.any(change => change.library != current.library) { fail io.error(file.path(), :changed) }

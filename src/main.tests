@@ -884,14 +884,18 @@ test "a file that's edited during a run is revised as it then is, or left alone"
 
 // Has `interfere` act before each of a transfer's file operations in turn. Returns the transfer's
 // exit code and the two files, each time that those differ from the time before.
-fn outcomes_of_interfering(moves: Str, interfere: concurrent fn()) -> List<(Int, List<Text>)> {
+fn outcomes_of_interfering(
+  moves: Str,
+  interfere: concurrent fn(),
+  operands: Str = "mar quay",
+) -> List<(Int, List<Text>)> {
   var outcomes = List<(Int, List<Text>)>()
   loop {
     prepare(moves)
     (ran, interfered) = sim.pause_at_file_operation(
       outcomes.size + 1,
       1m,
-      () => start_command("{transfer} mar quay").wait_for_exit(2m),
+      () => start_command("{transfer} {operands}").wait_for_exit(2m),
       _ => interfere(),
     )
 
@@ -943,6 +947,33 @@ test "an issue that's deleted between a file's two saves isn't put back" with sc
     })
 
     expect outcomes == [(0, after_exchange), (0, deleted), (0, after_exchange), (0, deleted)]
+  })
+}
+
+test "whatever is deleted between either file's two saves stays deleted, however it came"
+    with scenarios {
+  set_time_limit(120s)
+  (at, name, head, to_give) =
+    each((0, "mar", marlow_head, "v.5 [torn]"), (1, "quay", quay_head, "v.2 [annex]"))
+
+  // Each library receives a new volume, a second copy of one, or a new journal.
+  arrivals = each("MAR K: v.9\nQUAY K: v.9", "MAR K: v.4\nQUAY K: v.1", "MAR J: v.1\nQUAY J: v.1")
+  operands = "--arrivals in mar quay"
+  with_tool(() => {
+    prepare(exchange)
+    write_file("in", arrivals)
+    expect run_command("{transfer} {operands}").exit_code == 0
+    unedited = contents(name)
+    edited = "{head}K: {to_give}\n"
+    outcomes = outcomes_of_interfering(
+      exchange,
+      () => if contents(name) != before_exchange[at] { write_file(name, edited) },
+      operands,
+    )
+
+    // These are the same four stages as in the test above.
+    expect outcomes.map(((code, files)) => (code, files[at]))
+      == [(0, unedited), (0, "{head}K: none\n"), (0, unedited), (0, edited)]
   })
 }
 
