@@ -41,6 +41,7 @@ Each says what the program does today, and then the alternative.
 15. A transfer never gives a library an issue that the giver didn't hold.
 16. Citing an issue by its volume, a comma and its date never adds, removes or hands over the rest
     of that volume.
+17. A run never puts back an issue that I removed after that run had saved it to my file.
 
 ## Other rules
 - The formats are plain text, without MARC.
@@ -108,5 +109,4 @@ Each says what the program does today, and then the alternative.
 - A transfer hands over what the giver held when the run read its file. If an edit then changes
   which of those issues it holds, or their notes, its file is left alone and the run exits with 3.
   The receiver keeps what it was given.
-- If a file is changed between its two saves, the report shows each save, and what arrived in the
-  first gets the warning that it's already held.
+- If a file is changed between its two saves, each save has its own report and warnings.

@@ -149,8 +149,10 @@ either library, held or not, unless it's a transfer with the same giver and rece
 
     moves.txt:1: v.5:no.1 (1994) is also named for MAR, at out.txt:1
 
-Receivers' files are saved before givers', and one that's both is saved twice. So **a run that's cut
-short can leave issues in both statements.** Run the same command again to finish it.
+Receivers' files are saved before givers'. So **a run that's cut short can leave issues in both
+statements.** Run the same command again to finish it. A library that both gives and receives is
+saved twice, first with all its changes but what it gives. The second save only takes those issues
+out, so it doesn't put back one that you've removed in between.
 
 Runs with transfers wait for each other, by locking the libraries' files and the histories. A history
 is never changed, and isn't locked if you may not write it. NOTES.md says what that leaves open.
@@ -246,6 +248,7 @@ They also assume that the run has gathered the lines of all your lists, which is
 - A file is read again when it's to be saved, and the changes are made to what it holds then.
 - A run that succeeds has saved the file of every library that has a change, unless it's a dry run.
 - No transferred issue leaves a giver's file until every receiver's is saved with what it gets.
+- If a second save finds that the file has changed since the first, it only withdraws issues.
 - A file is never saved with a change to a statement whose next line has a key that has no history
   and looks like a continuation.
 - A dry run saves nothing. Any other run saves nothing until its check of the changes has passed.
@@ -278,8 +281,7 @@ src/terms/transfers.stet have the whole rules.
 - That the check before saving covers every file, so that a mistake anywhere changes none.
 - That a file which is saved twice ends up as a dry run shows it.
 - Surviving crashes, simultaneous runs and an edit to a file during a run. What an editor saves just
-  as the new file is being written is lost. And if a transferred issue is withdrawn between its
-  receiver's two saves, the second save puts it back. That's a bug, which REVIEWS.md describes.
+  as the new file is being written is lost.
 
 Whole runs are compared with a separate model, in src/model, on generated catalogs. Those have
 several libraries and journals, every style, overlapping changes, transfers, issues with several

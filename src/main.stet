@@ -69,7 +69,7 @@ fn apply(files: [cli.File], options: Apply) {
   claim before save(_, _, _, _) { revision.revise_all returned _ }
 
   // A file is saved with all the changes for the library that it named when it was first read.
-  // A giver's may be saved before that with just what it receives.
+  // A giver's may be saved before that with all but what it gives.
   claim before save(file, own, _, _) {
     any revision.assign(all, parsed) returned _ {
       any at in 0..min(files.size, parsed.size) {
@@ -86,10 +86,14 @@ fn apply(files: [cli.File], options: Apply) {
     }
   }
 
-  // A second save is told only of what the first made of the same file.
-  claim before save(file, _, _, earlier) {
-    earlier is none
-      or any save(same, _, _, _) returned first { identical(same, file) and earlier == first }
+  // A second save is told only of what the first made of the same file, by all but its giving.
+  claim before save(file, own, _, earlier) {
+    earlier is none or any save(same, done, _, before_that) returned first {
+      identical(same, file)
+        and earlier == first.revision
+        and before_that is none
+        and leaves_only_giving(done, own)
+    }
   }
 
   // No issue leaves a giver's file until every receiver's has been saved.
@@ -165,14 +169,17 @@ fn save_all(
 
     invariant every index in 0..files.size {
       every revised in saved[index] {
-        any save(same, _, _, _) returned first {
-          identical(same, files[index]) and revised == first
+        any save(same, done, _, before_that) returned first {
+          identical(same, files[index])
+            and revised == first.revision
+            and before_that is none
+            and leaves_only_giving(done, assigned[index])
         }
       }
     }
 
     early = changes_before_giving(assigned[at])
-    if not early.is_empty() { saved[at].push(save(file, early, histories, none)) }
+    if not early.is_empty() { saved[at].push(save(file, early, histories, none).revision) }
   }
 
   prove every at in 0..files.size {
@@ -190,30 +197,44 @@ fn save_all(
     }
 
     if not is_giver(assigned[at]) { continue }
-    revised = save(file, assigned[at], histories, saved[at].first())
-    saved[at].retain(earlier => earlier.original != revised.original)
-    saved[at].push(revised)
+    last = save(file, assigned[at], histories, saved[at].first())
+    if not last.only_gave { saved[at].clear() }
+    saved[at].push(last.revision)
   }
 }
 
 fn is_giver(own: [Change]) -> Bool { own.any(change => change.is_outgoing()) }
 
+spec fn leaves_only_giving(done: [Change], own: [Change]) -> Bool {
+  every change in own { change.is_outgoing() or done.has(change) }
+}
+
+// A giver that gets no transfer needs only its last save.
 fn changes_before_giving(own: [Change]) -> List<Change> {
   claim every change in result { own.has(change) and not change.is_outgoing() }
   claim result == own or any change in own { change.is_outgoing() }
+  claim result.is_empty() or leaves_only_giving(result, own)
 
-  if is_giver(own) { own.filter(change => change.is_incoming()) } else { own }
+  if not is_giver(own) { return own }
+  if own.any(change => change.is_incoming()) {
+    own.filter(change => not change.is_outgoing())
+  } else {
+    []
+  }
 }
+
+// A second save's revision includes the first's, unless it `only_gave`.
+data Saved { revision: Revision, only_gave: Bool }
 
 // Revises the file again while other runs wait, in case it has changed since it was first read.
 // `earlier` is what this run has already saved there, for a library that both receives and gives.
-fn save(file: cli.File, own: [Change], histories: Histories, earlier: Revision?) -> Revision {
+fn save(file: cli.File, own: [Change], histories: Histories, earlier: Revision?) -> Saved {
   claim never uses files except [io.update]
   claim io.update.calls.size <= 1
   claim before io.update(path, _, _, _) { path == file.path() }
   claim if succeeds { io.update returned _ }
 
-  var saved: Revision? = none
+  var saved: Saved? = none
   io.update(file.path(), contents => {
     // What's saved is the revision of what the file holds now, which is still this library's.
     claim if succeeds {
@@ -223,7 +244,16 @@ fn save(file: cli.File, own: [Change], histories: Histories, earlier: Revision?)
           text: text_to_revise(found, earlier),
         }) returns parsed
         and (every change in own { change.library == parsed.library })
-        and revision.is_revised_file(result, parsed, own, histories)
+        and revision.is_revised_file(
+          result,
+          parsed,
+          if earlier is none or earlier?.text == found {
+            own
+          } else {
+            own.filter(change => change.is_outgoing())
+          },
+          histories,
+        )
     }
 
     // Once someone has changed what this run saved, the run only takes issues out of the file.
@@ -238,8 +268,15 @@ fn save(file: cli.File, own: [Change], histories: Histories, earlier: Revision?)
     text = contents?.utf8() else fail io.error(file.path(), :changed)
     current = holdings.parse(Source { name: file.text(), text: text_to_revise(text, earlier) })
     if own.any(change => change.library != current.library) { fail io.error(file.path(), :changed) }
-    revised = revision.revise(current, own, histories)
-    saved = revised
+
+    // Making the first save's changes again would undo what someone has done since.
+    only_gave = earlier is some(first) and first.text != text
+    revised = revision.revise(
+      current,
+      if only_gave { own.filter(change => change.is_outgoing()) } else { own },
+      histories,
+    )
+    saved = Saved { revision: revised, only_gave }
     copy revised.text.bytes
   }) catch failure {
     // The file had no mistakes when it was first read.

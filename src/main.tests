@@ -977,6 +977,34 @@ test "whatever is deleted between either file's two saves stays deleted, however
   })
 }
 
+test "both saves are reported if a file is changed between them, even to its old text"
+    with scenarios {
+  with_tool(() => {
+    var reports = Set<Text>()
+    var operation = 1
+    loop {
+      prepare(exchange)
+      (ran, restored) = sim.pause_at_file_operation(
+        operation,
+        1m,
+        () => run_command("{transfer} mar quay"),
+        _ => write_file("mar", before_exchange[0]),
+      )
+
+      if restored is none { break }
+      expect ran.exit_code == 0 and ran.stderr == ""
+      reports.add(ran.stdout.cut_text("QUAY").0)
+      operation += 1
+    }
+
+    start = "MAR K\n- v.4-5 [torn]\n+ "
+    expect reports.keys() == [
+      "{start}volume 2 [annex], volume 4 [torn]\n",
+      "{start}volume 2 [annex], volumes 4 to 5 [torn]\n{start}volume 4 [torn]\n",
+    ]
+  })
+}
+
 // Passes `scene` the names of the libraries' files, which are their codes, after the option for
 // any transfers.
 fn with_catalog(drawn: Catalog, scene: fn(Str)) {
