@@ -38,7 +38,8 @@ pub fn parse(text: Str) -> Style {
 // Words what's on a cover in the same way for every library.
 pub fn name_of(cover: Point) -> Text {
   plain = Style { wording: :compact, shows_years: true, shows_dates: true }
-  plain.clause(cover.first.series, [Citation { from: cover, to: cover }], [])
+  plain.wording.series_prefix(cover.first.series)
+    + plain.annotated(Citation { from: cover, to: cover })
 }
 
 // Words the part of a statement that's about one series.
