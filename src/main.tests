@@ -673,6 +673,21 @@ test "a date may follow another volume, or its own after more than a comma" with
   check_rewrite("compact", "none", after, arrives, published: monthly)
 }
 
+test "the advice for a gap that's worded another way doesn't lead only to a note" with scenarios {
+  (gap, reason) = each(
+    (" (lacks v.9)", "can't read '(lacks v.9)' as years or dates"),
+    (", missing v.9", "can't understand 'missing'"),
+  )
+
+  with_members("compact\nJES: v.7-12{gap}", "compact", "", () => {
+    expect run_apply("MAR JES: v.9") == CommandResult {
+      exit_code: 1,
+      stderr: "mar:3: {reason} "
+        + "(a note goes in square brackets, and missing issues go after 'lacking')\n",
+    }
+  })
+}
+
 test "a transfer that's cut short is finished by running it again" with scenarios {
   watched = each("mar", "quay")
   with_tool(() => {
