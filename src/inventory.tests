@@ -145,3 +145,16 @@ fn complaint(text: Str, journal: Journal) -> Text {
   _ = statement.expand(text, journal) catch e { return e.message }
   "accepted {text}"
 }
+
+test "whatever stray words a drawn statement has, advice on notes comes with advice on gaps" (
+  _run: u64,
+) {
+  drawn = periodical.draw("J")
+  journal = journal_of(drawn.history)
+  text = cataloger.draw(drawn, longest_range: 20, may_have_notes: false).text
+  for at in 0..=text.size {
+    stray = sim.one_of([" missing ", " wanting v.2 ", "(lacks v.2)", "(no.3 lost)", "()", "?", "]"])
+    message = complaint("{text[..at]}{stray}{text[at..]}", journal)
+    expect message.contains("square brackets") == message.contains("go after 'lacking'")
+  }
+}
