@@ -52,6 +52,8 @@ Each says what the program does today, and then the alternative.
 - An open range such as `v.1-` is refused.
 - Receiving an issue that's already held gives a warning, and the arrival's notes aren't added.
   Withdrawing one that isn't held gives a warning too.
+- A message about a statement or a list that suggests square brackets for a note also says that
+  missing issues go after "lacking". One about a history doesn't.
 - A withdrawn issue's notes go with it. A withdrawal or a lacking issue can't have a note.
 - To hold, receive or withdraw an issue that the history doesn't have is a mistake. A range may
   span or end on unpublished issues, and "lacking" one is dropped when the statement is revised.

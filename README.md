@@ -94,6 +94,9 @@ wording until its issues change.
 | `v.1-6, lacking v.2, v.3:no.1; v.9` | What's lacking runs to the next semicolon. |
 | `none` | No issues. |
 
+**A note's words never change which issues are held.** `v.7-12 [lacks v.9]` holds v.9. Missing issues
+go after `lacking`, as in `v.7-12, lacking v.9`.
+
 A date is `1996:Mar.` or `Mar. 1996`, and can't have a day. A double one is `1997:July/Aug.`,
 `July/Aug. 1997`, `1999:Dec./2000:Jan.` or `Dec. 1999/Jan. 2000`, and one issue has to have both its
 halves. A range within a year may be `1996:Mar.-June` or `Mar.-June 1996`. The names are Jan., Feb.,

@@ -8,7 +8,7 @@
 import ./calendar { CoverDate, Date }
 import ./mistake { Mistake }
 import ./numbering { Span }
-import ./tokens { Tokens, parse_number }
+import ./tokens { Tokens, note_advice, parse_number }
 
 pub type Year = u16 where 1000 <= it <= 9999
 
@@ -33,7 +33,7 @@ fn Time.first_year(self) -> Size {
 // Reads the one or two times of "1990", "1990-95", "1990/91-1995/96" or "1990-1996:Mar."
 pub fn parse(text: Str) -> List<Time> {
   read_times(Tokens(text)) catch _ {
-    fail Mistake("can't read '({text})' as years or dates (a note goes in square brackets)")
+    fail Mistake("can't read '({text})' as years or dates {note_advice}")
   }
 }
 

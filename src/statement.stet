@@ -5,9 +5,17 @@ import ./mistake { Mistake }
 import ./outline { Outline, Run, Stretch, covers, gives_note, has_note }
 import ./shelf { Shelf }
 import ./style { Style }
+import ./tokens { note_advice }
 
 fn parse(text: Str, journal: Journal) -> List<Citation> {
-  citation.parse(text, lone => journal.numbering_of(lone))
+  citation.parse(text, lone => journal.numbering_of(lone)) catch e { fail with_gap_advice(e) }
+}
+
+// Whoever turned "(lacks v.9)" into a note would hold v.9. A history can't have "lacking", so this
+// isn't in the grammar's own messages.
+fn with_gap_advice(mistake: Mistake) -> Mistake {
+  reason = mistake.message.strip_suffix(note_advice) else return mistake
+  Mistake("{reason}(a note goes in square brackets, and missing issues go after 'lacking')")
 }
 
 // Claims read a statement through this, since a proof takes it as none if the parser doesn't

@@ -29,6 +29,9 @@ type Token { kind: Kind, text: Str, rest: Str }
 
 pub type Tokens { all: List<Token>, pub next: Size = 0 }
 
+// Ends each message about words that aren't understood.
+pub const note_advice = "(a note goes in square brackets)"
+
 const digits = ascii_set("0123456789")
 const letters = ascii_set_where(c => c is 'a'..='z' | 'A'..='Z')
 
@@ -95,7 +98,7 @@ fn skip_word_or_mark(edit scanner: scan.Scanner) -> Kind {
   lower = spelling.lower_ascii()
   kind = kind_of(lower)
     else period_named(lower).map(_ => Kind.period)
-    else fail Mistake("can't understand '{spelling}' (a note goes in square brackets)")
+    else fail Mistake("can't understand '{spelling}' {note_advice}")
   if is_word { _ = scanner.eat(".") }
   kind
 }
