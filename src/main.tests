@@ -285,6 +285,19 @@ test "a no-break space after a journal's key doesn't start a second statement" w
   })
 }
 
+test "a control character after a journal's key doesn't start a second statement" with scenarios {
+  key = "K{each("\u{1f}", "\u{0}", "\u{1a}", "\u{7f}", "\u{81}")}"
+  with_tool(() => {
+    write_file("quay", "{quay_head}{key}: v.1-3\n")
+    expect run_apply("QUAY K: v.4") == CommandResult {
+      exit_code: 1,
+      stderr: "quay:3: this journal has no history, but looks like K (retype its key)\n",
+    }
+
+    expect read_file("quay") == "{quay_head}{key}: v.1-3\n"
+  })
+}
+
 // v.10 and v.11 share an issue.
 const estuary = """
   v.1-6 (1990-1995) quarterly
