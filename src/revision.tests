@@ -240,6 +240,27 @@ test "a journal is never new to a library that has a key that reads the same" {
   }
 }
 
+test "any control character, anywhere in a key, is refused as a zero-width space is" {
+  (start, end) = each(("", "Études"), ("É", "tudes"), ("e", "\u{301}tudes"), ("Études", ""))
+  for code in 0..0xa0 {
+    if 0x20 <= code < 0x7f { continue }
+    written = "{start}{Char(u8(code))}{end}"
+
+    // Tabs, form feeds and line breaks divide words or lines, so they're never part of a key.
+    if not u8(code).is_space() {
+      expect refusal_beside(written)
+        == ["file:3: this journal has no history, but looks like Études (retype its key)"]
+    } else if not start.is_empty() and not end.is_empty() {
+      expect received_beside(written) fails Mistake { .. }
+    }
+  }
+}
+
+fn refusal_beside(written: Str) -> List<Text> {
+  _ = received_beside(written) catch Mistakes(found) { return found.all.map(one => one.message) }
+  []
+}
+
 test "a key that reads differently, or has its own history, is another journal's" {
   expect received_beside("Études2") == "Études2: v.1\nÉtudes: v.2\n"
   expect received_beside("ÉTUDES", also_known: "journal ÉTUDES") == "ÉTUDES: v.1\nÉtudes: v.2\n"
