@@ -89,7 +89,8 @@ Each says what the program does today, and then the alternative.
 - A journal that's new to a library is added at the end of its file. One that's wholly withdrawn
   keeps its line, as `none`.
 - A journal can't be added to a file that has a key with no history which differs from the
-  journal's only in case, in how an accent is typed or in characters that can't be seen.
+  journal's only in case, in how an accent is typed or in characters that can't be seen. Those
+  include every control character, but a tab or a form feed around a key is just spacing.
 - A revised statement has one part for each series, with semicolons between them.
 - A whole volume includes an issue that it shares with another, and either number of a double
   volume names all of it.

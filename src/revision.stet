@@ -182,7 +182,8 @@ fn mistyped_keys(file: Holdings, own: [Change], histories: Histories) -> List<Mi
 fn as_read(key: Str) -> Text {
   var visible = ""
   for c in key.chars {
-    if not unicode.is_default_ignorable(c) { visible.push_char(c) }
+    is_unseen = unicode.is_default_ignorable(c) or unicode.category(c) == :control
+    if not is_unseen { visible.push_char(c) }
   }
 
   unicode.name_key(visible)
