@@ -686,6 +686,17 @@ test "a date may follow another volume, or its own after more than a comma" with
   check_rewrite("compact", "none", after, arrives, published: monthly)
 }
 
+test "a double date keeps its own year in a range that ends with another" with scenarios {
+  check_rewrite(
+    "compact",
+    before: "v.12",
+    after: "v.7:no.7/8-v.8:no.6,v.9:no.7/8-v.10:no.7/8,v.12",
+    arrives: "1996:July/Aug.-June 1997\n"
+      + "MAR ALM: v.9:no.7/8-v.10:no.7/8 (1998:July/Aug.-July/Aug. 1999)",
+    published: monthly,
+  )
+}
+
 test "the advice for a gap that's worded another way doesn't lead only to a note" with scenarios {
   (gap, reason) = each(
     (" (lacks v.9)", "can't read '(lacks v.9)' as years or dates"),
