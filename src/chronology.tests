@@ -27,6 +27,16 @@ test "a range within a year may give it once" {
   expect spelled("1996:Mar.-July/Aug. 1997") == "1996:Mar. 1997:July/Aug."
 }
 
+test "ends that have their own years mean in a range what they do alone, in any mix of forms" {
+  forms = [
+    "#", "#:July", "July #", "#:July/Aug.", "July/Aug. #", "#:July/#:Aug.", "July #/Aug. #",
+    "#:Dec./2000:Jan.", "Dec. #/Jan. 2000", "#:Dec./Jan. 2000", "Dec. #/2000:Jan.",
+  ]
+
+  (start, end) = (each(forms).replace("#", "1996"), each(forms).replace("#", each("1996", "1997")))
+  expect spelled("{start}{each("-", " to ")}{end}") == "{spelled(start)} {spelled(end)}"
+}
+
 test "one end may have years and the other a date" {
   expect spelled("1990/91-1996:Mar.") == "1990/1991 1996:Mar."
   expect spelled("1990-Mar. 1996") == "1990 1996:Mar."

@@ -165,12 +165,12 @@ fn draw_dated(
   needs_number: Bool,
 ) -> Text {
   ends = [(range.from, needs_number), (range.to, false)].map(((end, is_numbered)) => {
-    lone: Text? = if is_numbered { none } else { draw_lone_date(journal, end, words) }
+    lone: Text? = if is_numbered { none } else { draw_lone_date(journal, end) }
     lone else (enter(edit series, end.series(), words) + words.end(end))
   })
 
-  opening = draw_time(journal, range.from, numbers_of(journal, range.from).first(), words)
-  closing = draw_time(journal, range.to, numbers_of(journal, range.to).last(), words)
+  opening = draw_time(journal, range.from, numbers_of(journal, range.from).first())
+  closing = draw_time(journal, range.to, numbers_of(journal, range.to).last())
   text = ends.join(words.to())
   sim.one_of([
     text,
@@ -179,7 +179,7 @@ fn draw_dated(
   ])
 }
 
-fn draw_lone_date(journal: Periodical, end: End, words: Wording) -> Text? {
+fn draw_lone_date(journal: Periodical, end: End) -> Text? {
   :issue(first, last) = end else return none
   if first.dates.is_empty() or last.dates.is_empty() or one_in(4) { return none }
   (one, other) = (sim.one_of(first.dates), sim.one_of(last.dates))
@@ -187,7 +187,7 @@ fn draw_lone_date(journal: Periodical, end: End, words: Wording) -> Text? {
     each.group != first.group and each.dates.has(one) and journal.dates_of(each).has(other)
   })
 
-  if is_repeated { none } else { words.date(one, other) }
+  if is_repeated { none } else { sim.one_of(Wording.all).date(one, other) }
 }
 
 // A whole volume is dated by its published numbers alone.
@@ -198,11 +198,11 @@ fn numbers_of(journal: Periodical, end: End) -> List<Number> {
   }
 }
 
-fn draw_time(journal: Periodical, end: End, number: Number?, words: Wording) -> Text {
+fn draw_time(journal: Periodical, end: End, number: Number?) -> Text {
   dates = number.map(each => journal.dates_of(each)) else []
   if dates.is_empty() or one_in(4) { return "{end.years()}" }
   at = Sim.below(dates.size)
-  words.date(dates[at], sim.one_of(dates[at..]))
+  sim.one_of(Wording.all).date(dates[at], sim.one_of(dates[at..]))
 }
 
 fn draw_own_years(end: End) -> Text { wording.years(end, end).replace("/", sim.one_of(["/", "-"])) }
