@@ -42,6 +42,7 @@ Each says what the program does today, and then the alternative.
 16. Citing an issue by its volume, a comma and its date never adds, removes or hands over the rest
     of that volume.
 17. A run never puts back an issue that I removed after that run had saved it to my file.
+18. A range of dates names the same issues whichever form each of its ends is written in.
 
 ## Other rules
 - The formats are plain text, without MARC.
@@ -75,6 +76,9 @@ Each says what the program does today, and then the alternative.
 - A number that's dated `Jan./Mar.` has those two dates, and not February.
 - One date after a range or a whole volume is for both its ends, so `v.7 (1996:Jan.)` is a mistake
   for a monthly. An end may have two of its own, as in `v.7 (1996:Jan.-Dec.)-v.9`.
+- A year before a colon is for both halves of a double date, unless the second has its own. So
+  `1999:Dec./Jan.` has January 1999, even in `1999:Dec./Jan.-June 2000`. Any other half with no year
+  may share a neighbor's, as in `Dec. 1999/Jan.-June 2000` or `1999:Mar.-Dec./2000:Jan.`
 - A double date names the issue that has both its dates, even if another has one of them.
 - A date that stands alone can't have a series' name before it. After it, `no.5` needs its volume.
 - A date that an issue and an unpublished number both have is the issue's, if it's held, received or

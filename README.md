@@ -99,9 +99,10 @@ go after `lacking`, as in `v.7-12, lacking v.9`.
 
 A date is `1996:Mar.` or `Mar. 1996`, and can't have a day. A double one is `1997:July/Aug.`,
 `July/Aug. 1997`, `1999:Dec./2000:Jan.` or `Dec. 1999/Jan. 2000`, and one issue has to have both its
-halves. A range within a year may be `1996:Mar.-June` or `Mar.-June 1996`. The names are Jan., Feb.,
-Mar., Apr., May, June, July, Aug., Sept., Oct., Nov., Dec., spring, summer, fall and winter. Full
-names, `Sep.` and `autumn` are read too, and capitals and the period don't matter.
+halves. A range within a year may be `1996:Mar.-June` or `Mar.-June 1996`. If both ends have their own
+year, neither changes the other, in any mix of forms, as in `1996:July/Aug.-June 1997`. The names are
+Jan., Feb., Mar., Apr., May, June, July, Aug., Sept., Oct., Nov., Dec., spring, summer, fall and
+winter. Full names, `Sep.` and `autumn` are read too, and capitals and the period don't matter.
 
 A date that stands alone is looked for in every series. It doesn't change which one is in force, and
 no bare number may follow it. It's a mistake if nothing has that date, or if more than one issue or

@@ -63,13 +63,17 @@ pub fn is_at_date(words: Tokens) -> Bool {
 
 // `shared_year` is the year that was last written before a colon in this range.
 pub fn read_cover_date(edit words: Tokens, edit shared_year: Year?) -> CoverDate {
+  begins_with_year = words.peek() == :number
   first = read_date(edit words, edit shared_year)
-  last = if words.eat(:slash) { read_date(edit words, edit shared_year) } else { first }
+
+  // The year in "1996:July/Aug." is for both halves, whatever year the range ends with.
+  own_year: Year? = if begins_with_year { shared_year } else { none }
+  last = if words.eat(:slash) { read_date(edit words, edit shared_year, own_year) } else { first }
   CoverDate { first, last }
 }
 
 // A date's year always has its century, since "June 15" could be a day.
-fn read_date(edit words: Tokens, edit shared_year: Year?) -> Date {
+fn read_date(edit words: Tokens, edit shared_year: Year?, own_year: Year? = none) -> Date {
   if words.peek() == :number {
     year = read_year(edit words)
     _ = words.demand(:colon)
@@ -79,7 +83,10 @@ fn read_date(edit words: Tokens, edit shared_year: Year?) -> Date {
 
   period = words.period()
   if words.peek() == :number { return Date { year: read_year(edit words), period } }
-  year = year_ahead(edit words) else shared_year else fail Mistake("{period.short} needs its year")
+  year = own_year
+    else year_ahead(edit words)
+    else shared_year
+    else fail Mistake("{period.short} needs its year")
   Date { year, period }
 }
 
