@@ -1,16 +1,7 @@
 # Notes
 
 ## Open questions
-Each says what the program does today, and then the alternative.
-1. **May a run that's cut short leave a transferred issue in both statements?** Two files can't be
-   saved in one step, so receivers are saved first, and running the same command again finishes the
-   job. Until then, the giver could hand the issue to someone else too. Preventing that would take a
-   record of unfinished runs, in a file of the program's own.
-2. **Do members who share libraries' files also share a history that they may write?** Runs with
-   transfers take turns by locking the files that they're given and may write. Saving a library's
-   file ends its lock, so only a history covers the time between an exchange's two saves. Without
-   one, a second run that moves the same issues just then could double or lose them. A lock file
-   would close that gap, but the program may only touch the files that it's given.
+None.
 
 ## Rules that must always hold
 1. My revised statement names exactly the issues that I had, plus arrivals, minus withdrawals.
@@ -108,7 +99,8 @@ Each says what the program does today, and then the alternative.
   what it lists as lacking.
 - `expand` lists from a statement's first held issue to its last, so it leaves out what's lacking
   before or after those.
-- Each file is saved whole or not at all, but a crash can come between two files.
+- Each file is saved whole or not at all, but a crash can come between two files. That may leave a
+  transferred issue in both statements, until the same command is run again.
 - Saving replaces a file, and is refused if the user may not write it. A symbolic link leads to the
   new file, but another hard link keeps the old one.
 - A file that's edited during a run is revised as it is when its turn comes to be saved. If it then

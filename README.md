@@ -159,7 +159,7 @@ saved twice, first with all its changes but what it gives. The second save only 
 out, so it doesn't put back one that you've removed in between.
 
 Runs with transfers wait for each other, by locking the libraries' files and the histories. A history
-is never changed, and isn't locked if you may not write it. NOTES.md says what that leaves open.
+is never changed, and isn't locked if you may not write it. See Limits for what that leaves open.
 
 ### Publishing histories
 
@@ -193,6 +193,27 @@ is never changed, and isn't locked if you may not write it. NOTES.md says what t
 - If you list only part of the current volume, mark it `so far`. It's then never written as a whole
   volume, so no statement comes to claim its later issues.
 - A journal may have up to a million volumes, and a million issue numbers in all.
+
+## Limits
+Of transfers:
+- Until a run that was cut short is run again, the giver can hand the same issue to a second library,
+  with no warning.
+- Two runs at once can double or lose an issue that they both move, unless they share a history that
+  they may write. Saving a library's file ends its lock, so only a history's lasts for a whole run.
+- If the giver adds a note to an issue while it's being handed over, the run exits with 3, and running
+  it again loses that note. If the giver withdraws the issue just then, the receiver still gets it.
+- A giver's file that can't be written is noticed only after the receiver's is saved. The run exits
+  with 3, and both hold the issues until it's run again with a file that can be written.
+- Notes on a statement's second line aren't handed over, if that line passes for another journal's.
+
+Of files and statements:
+- Saving replaces a file, so another hard link to it keeps the old statements, with no warning.
+- If a history wrongly has an issue as `unpublished`, revising a statement drops that gap with no
+  warning, and the issue counts as held once the history is corrected. Leaving `n.s.` off such a line
+  is one way to do that.
+- A note is only on the range just before it. In `v.7:no.1,3,5 [torn]`, only no.5 is torn.
+- Scattered holdings in thousands of volumes are slow. Revising a statement of every fifth volume in
+  15,000 takes about a second for each library, and a random half of 100,000 takes over a minute.
 
 ## What's proved, and what isn't
 The proofs begin once a text has been read into lines and ranges, and take that reading as right.

@@ -1,4 +1,5 @@
 # Reviews
+Each describes the program at the commit that it names. README.md's Limits has what still applies.
 
 ## 2027-01-08, at 352d4df
 One bug was found, which needs two runs at once. None was found in a run by itself.
