@@ -87,7 +87,7 @@ pub fn Journal.numbering_of(self, lone: LoneDate) -> Point {
   }
 
   slots = @unit_dated(lone)
-  @check_volume_before(lone, slots)
+  if lone.volume_before is some(volume) { @check_is_outside(volume, lone.date, slots) }
   (some(from), some(to)) = (
     @slots_dated(slots, lone.date.first),
     @slots_dated(slots, lone.date.last),
@@ -96,13 +96,12 @@ pub fn Journal.numbering_of(self, lone: LoneDate) -> Point {
 }
 
 // "vol. 7, Mar. 1996" is a common way to cite one issue, but as two ranges it's all of volume 7.
-fn Journal.check_volume_before(self, lone: LoneDate, slots: Stretch) {
-  volume = lone.volume_before else return
+fn Journal.check_is_outside(self, volume: Label, date: CoverDate, slots: Stretch) {
   whole = @slots_of(volume)
   if max(whole.start, slots.start) >= min(whole.end, slots.end) { return }
   issue = style.name_of(Point { first: @label_of(slots.start), last: @label_of(slots.end - 1) })
   fail Mistake(
-    "'{volume}, {lone.date}' could mean just {issue} or all of {volume}, "
+    "'{volume}, {date}' could mean just {issue} or all of {volume}, "
       + "so give the issue by its number"
   )
 }
