@@ -3,12 +3,13 @@ import cli
 import io
 import printf
 import system
-import ./changes { Change }
+import ./changes
 import ./history { Histories }
 import ./holdings
 import ./inventory
 import ./mistake { Mistake, Mistakes }
 import ./revision { Revision }
+import ./saving { SaveFailed }
 import ./source { Source }
 import ./transfers
 import ./turns
@@ -45,11 +46,8 @@ Apply is cli.Cli {
 
 Expand is cli.Cli { history as "--history FILE" }
 
-// The saves before this one were made, and those after it weren't.
-data SaveFailed { reason: Text }
-
-claim never uses files except [files.read, turns.wait_for, save]
-claim never uses save except [apply]
+claim never uses files except [files.read, turns.wait_for, saving.save_all]
+claim never uses saving.save_all except [apply]
 
 fn read_source(file: cli.File) -> Source {
   Source { name: file.text(), text: io.read_text(file.path()) }
@@ -65,17 +63,18 @@ fn expand(files: [cli.File], options: Expand) {
 }
 
 fn apply(files: [cli.File], options: Apply) {
-  claim if options.dry_run { save never called }
-  claim before save(_, _, _, _) { revision.revise_all returned _ }
+  claim if options.dry_run { saving.save_all never called }
+  claim if succeeds and not options.dry_run { saving.save_all returned _ }
+  claim before saving.save_all(_, _, _, _) { revision.revise_all returned _ }
 
-  // A file is saved with all the changes for the library that it named when it was first read.
-  // A giver's may be saved before that with all but what it gives.
-  claim before save(file, own, _, _) {
-    any revision.assign(all, parsed) returned _ {
-      any at in 0..min(files.size, parsed.size) {
-        whole = revision.changes_for(parsed[at], all)
-        identical(file, files[at]) and (own == whole or own == changes_before_giving(whole))
-      }
+  // Each file gets all the changes for the library that it named when it was first read, and every
+  // change goes to a file.
+  claim before saving.save_all(same, by_file, _, _) {
+    identical(same, files) and any revision.assign(all, parsed) returned _ {
+      identical(by_file, parsed.map(file => revision.changes_for(file, all)))
+        and every change in all {
+          any own in by_file { own.has(change) }
+        }
     }
   }
 
@@ -83,38 +82,6 @@ fn apply(files: [cli.File], options: Apply) {
   claim before revision.assign(all, parsed) {
     any transfers.as_changes(_, same, _) returned halves {
       identical(same, parsed) and every change in halves { all.has(change) }
-    }
-  }
-
-  // A second save is told only of what the first made of the same file, by all but its giving.
-  claim before save(file, own, _, earlier) {
-    earlier is none or any save(same, done, _, before_that) returned first {
-      identical(same, file)
-        and earlier == first.revision
-        and before_that is none
-        and leaves_only_giving(done, own)
-    }
-  }
-
-  // No issue leaves a giver's file until every receiver's has been saved.
-  claim before save(_, own, _, _) {
-    if is_giver(own) {
-      any revision.assign(all, _) returned _ {
-        every change in all {
-          if change.is_incoming() {
-            any save(_, done, _, _) returned _ { done.has(change) }
-          }
-        }
-      }
-    }
-  }
-
-  // A run that succeeds has saved every change.
-  claim if succeeds and not options.dry_run {
-    any revision.assign(all, _) returned _ {
-      every change in all {
-        any save(_, own, _, _) returned _ { own.has(change) }
-      }
     }
   }
 
@@ -141,159 +108,12 @@ fn apply(files: [cli.File], options: Apply) {
 
   // Nothing is printed between saves, since a closed pipe would end the program there.
   var saved = List.filled(files.size, List<Revision>())
-  save_all(files, assigned, histories, edit saved) catch e {
+  saving.save_all(files, assigned, histories, edit saved) catch e {
     for revisions in saved { report(revisions) }
     fail e
   }
 
   for revisions in saved { report(revisions) }
-}
-
-// Every transferred issue reaches its receiver's file before any leaves its giver's. A run that's
-// cut short then loses no issue or note, and the same command can finish it.
-fn save_all(
-  files: [cli.File],
-  assigned: [List<Change>],
-  histories: Histories,
-  edit saved: [List<Revision>],
-) {
-  require assigned.size == files.size, saved.size == files.size
-  require every revisions in saved { revisions.is_empty() }
-
-  for at, file in files {
-    invariant every done in 0..at {
-      changes_before_giving(assigned[done]).is_empty() or any save(_, own, _, _) returned _ {
-        identical(own, changes_before_giving(assigned[done]))
-      }
-    }
-
-    invariant every index in 0..files.size {
-      every revised in saved[index] {
-        any save(same, done, _, before_that) returned first {
-          identical(same, files[index])
-            and revised == first.revision
-            and before_that is none
-            and leaves_only_giving(done, assigned[index])
-        }
-      }
-    }
-
-    early = changes_before_giving(assigned[at])
-    if not early.is_empty() { saved[at].push(save(file, early, histories, none).revision) }
-  }
-
-  prove every at in 0..files.size {
-    every change in assigned[at] {
-      if change.is_incoming() {
-        any save(_, done, _, _) returned _ { done.has(change) }
-      }
-    }
-  }
-
-  for at, file in files {
-    invariant every done in 0..at {
-      not is_giver(assigned[done])
-        or any save(_, own, _, _) returned _ { identical(own, assigned[done]) }
-    }
-
-    if not is_giver(assigned[at]) { continue }
-    last = save(file, assigned[at], histories, saved[at].first())
-    if not last.only_gave { saved[at].clear() }
-    saved[at].push(last.revision)
-  }
-}
-
-fn is_giver(own: [Change]) -> Bool { own.any(change => change.is_outgoing()) }
-
-spec fn leaves_only_giving(done: [Change], own: [Change]) -> Bool {
-  every change in own { change.is_outgoing() or done.has(change) }
-}
-
-// A giver that gets no transfer needs only its last save.
-fn changes_before_giving(own: [Change]) -> List<Change> {
-  claim every change in result { own.has(change) and not change.is_outgoing() }
-  claim result == own or any change in own { change.is_outgoing() }
-  claim result.is_empty() or leaves_only_giving(result, own)
-
-  if not is_giver(own) { return own }
-  if own.any(change => change.is_incoming()) {
-    own.filter(change => not change.is_outgoing())
-  } else {
-    []
-  }
-}
-
-// A second save's revision includes the first's, unless it `only_gave`.
-data Saved { revision: Revision, only_gave: Bool }
-
-// Revises the file again while other runs wait, in case it has changed since it was first read.
-// `earlier` is what this run has already saved there, for a library that both receives and gives.
-fn save(file: cli.File, own: [Change], histories: Histories, earlier: Revision?) -> Saved {
-  claim never uses files except [io.update]
-  claim io.update.calls.size <= 1
-  claim before io.update(path, _, _, _) { path == file.path() }
-  claim if succeeds { io.update returned _ }
-
-  var saved: Saved? = none
-  io.update(file.path(), contents => {
-    // What's saved is the revision of what the file holds now, which is still this library's.
-    claim if succeeds {
-      contents?.utf8() is some(found)
-        and holdings.parse(Source {
-          name: file.text(),
-          text: text_to_revise(found, earlier),
-        }) returns parsed
-        and (every change in own { change.library == parsed.library })
-        and revision.is_revised_file(
-          result,
-          parsed,
-          if earlier is none or earlier?.text == found {
-            own
-          } else {
-            own.filter(change => change.is_outgoing())
-          },
-          histories,
-        )
-    }
-
-    // Once someone has changed what this run saved, the run only takes issues out of the file.
-    claim if succeeds
-        and earlier is some(first)
-        and contents?.utf8() is some(found)
-        and found != first.text {
-      holdings.parse(Source { name: file.text(), text: found }) returns parsed
-        and revision.only_withdraws(result, parsed, histories)
-    }
-
-    text = contents?.utf8() else fail io.error(file.path(), :changed)
-    current = holdings.parse(Source { name: file.text(), text: text_to_revise(text, earlier) })
-    if own.any(change => change.library != current.library) { fail io.error(file.path(), :changed) }
-
-    // Making the first save's changes again would undo what someone has done since.
-    only_gave = earlier is some(first) and first.text != text
-    revised = revision.revise(
-      current,
-      if only_gave { own.filter(change => change.is_outgoing()) } else { own },
-      histories,
-    )
-    saved = Saved { revision: revised, only_gave }
-    copy revised.text.bytes
-  }) catch failure {
-    // The file had no mistakes when it was first read.
-    cause = if failure is io.Error(e) { e } else { io.error(file.path(), :changed) }
-    fail SaveFailed { reason: "{cause}" }
-  }
-
-  saved else panic("a file that was saved has been revised")
-}
-
-// If nobody has changed a file between its two saves, the second starts again from the original.
-// That makes one revision of it, which is the one that a dry run shows.
-fn text_to_revise(found: Str, earlier: Revision?) -> Text {
-  // Nobody else's edit is ever dropped.
-  claim result == found or (earlier?.text == found and earlier?.original == result)
-
-  if earlier is some(first) and first.text == found { first.original } else { found }
 }
 
 fn report(revisions: [Revision]) {
