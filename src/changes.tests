@@ -1,5 +1,5 @@
 import ./history
-import ./pictures { drawn }
+import ./pictures { pictured }
 
 fn applied(
   before: Str,
@@ -10,21 +10,21 @@ fn applied(
   histories = history.parse([Source { name: "h", text: "journal J\n{published}" }])
   changes = parse([Source { name: "in", text: arrivals }], :arrival)
     + parse([Source { name: "out", text: withdrawals }], :withdrawal)
-  apply(drawn(before), changes, histories.journal("J"))
+  apply(pictured(before), changes, histories.journal("J"))
 }
 
 test "a change is written as a statement is" {
   expect applied("#...", "L J: v.2-4 [a], lacking v.3", "L J: volume 1")
-    == Outcome { held: drawn(".a.a"), warnings: [] }
+    == Outcome { held: pictured(".a.a"), warnings: [] }
 }
 
 test "what one arrival lacks, another may bring" {
-  expect applied("....", "L J: v.2\nL J: v.1-3 [a], lacking v.2").held == drawn("a#a.")
+  expect applied("....", "L J: v.2\nL J: v.1-3 [a], lacking v.2").held == pictured("a#a.")
 }
 
 test "a change that has no effect gets a warning" {
   expect applied("a#..", "L J: v.1 [b]\nL J: v.2", "L J: v.2-4") == Outcome {
-    held: drawn("a..."),
+    held: pictured("a..."),
     warnings: [
       "in:1: warning: already held: v.1:no.1 (1991)",
       "in:2: warning: also withdrawn: v.2:no.1 (1992)",

@@ -1,11 +1,11 @@
-import ./pictures { drawn }
+import ./pictures { pictured }
 
 fn run(start: Size, end: Size, notes: [Text] = []) -> Run {
   Run { issues: Stretch { start, end }, notes: Set.of(notes) }
 }
 
 fn runs_of(picture: Str) -> List<Run> {
-  compress(drawn(picture), Stretch { start: 0, end: picture.size })
+  compress(pictured(picture), Stretch { start: 0, end: picture.size })
 }
 
 test "runs split at gaps and where the notes change" {
@@ -14,7 +14,7 @@ test "runs split at gaps and where the notes change" {
 }
 
 test "runs stay inside the part that's asked for" {
-  expect compress(drawn("####"), Stretch { start: 1, end: 3 }) == [run(1, 3)]
+  expect compress(pictured("####"), Stretch { start: 1, end: 3 }) == [run(1, 3)]
 }
 
 test "the order of an issue's notes doesn't split a run" {
@@ -47,6 +47,6 @@ table Mark | picture: Str {
 
 test "compressed issues expand to the same issues and notes" (marks: List<Mark>) {
   picture = marks.map(mark => mark.picture).join("")
-  expect Outline { runs: runs_of(picture) }.expand(marks.size) == drawn(picture)
-  expect bridge_gaps(runs_of(picture)).expand(marks.size) == drawn(picture)
+  expect Outline { runs: runs_of(picture) }.expand(marks.size) == pictured(picture)
+  expect bridge_gaps(runs_of(picture)).expand(marks.size) == pictured(picture)
 }

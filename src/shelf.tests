@@ -1,13 +1,13 @@
-import ./pictures { drawn }
+import ./pictures { pictured }
 
 test "arrivals are added and withdrawals are taken away" {
-  expect revise(drawn("##.."), drawn("..#."), drawn("#...")) == drawn(".##.")
+  expect revise(pictured("##.."), pictured("..#."), pictured("#...")) == pictured(".##.")
 }
 
 test "an issue that's both received and withdrawn isn't held" {
-  expect revise(drawn("#."), drawn("##"), drawn("##")) == drawn("..")
+  expect revise(pictured("#."), pictured("##"), pictured("##")) == pictured("..")
 }
 
 test "an arrival has its own notes, and a second copy leaves the first one's alone" {
-  expect revise(drawn("a..a#"), drawn("b#b.b"), drawn(".....")) == drawn("a#ba#")
+  expect revise(pictured("a..a#"), pictured("b#b.b"), pictured(".....")) == pictured("a#ba#")
 }

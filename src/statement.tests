@@ -1,5 +1,5 @@
 import ./history
-import ./pictures { drawn }
+import ./pictures { pictured }
 import ./source { Source }
 
 // Its issues are:  v.1 1 2 3 | v.2 1 2/3 | v.3 2 3/ | v.4 /1 2 3 | n.s. v.1 1 2 | v.3/4 1 2 | v.5 1
@@ -18,9 +18,6 @@ fn sample() -> Journal {
   histories = history.parse([Source { name: "history", text: sample_history }])
   histories.journal("J")
 }
-
-// The pictures have a space between volumes.
-fn pictured(picture: Str) -> Shelf { drawn(picture.replace(" ", "")) }
 
 fn complaint(text: Str) -> Text {
   _ = expand(text, sample()) catch e { return e.message }
@@ -158,7 +155,7 @@ test "an empty shelf" { expect written("... .. .. .. .. .. .") == "none" }
 test "a volume that came out late reads back with its years" {
   text = "journal J\nv.1 (1995) annual\nv.2 (1990) 2 issues\nv.1:no.1/v.2:no.1 combined"
   histories = history.parse([Source { name: "history", text }])
-  expect compress(drawn("##"), histories.journal("J"), style.parse("compact, years"))
+  expect compress(pictured("##"), histories.journal("J"), style.parse("compact, years"))
     == "v.1-2 (1995-1990)"
 }
 
@@ -178,7 +175,7 @@ test "every set of the sample's issues reads back the same, in every style" {
   }
 
   for bits in 0..(1 << journal.issue_count()) {
-    held = drawn(bits.to_radix(2, journal.issue_count()).replace("0", ".").replace("1", "#"))
+    held = pictured(bits.to_radix(2, journal.issue_count()).replace("0", ".").replace("1", "#"))
     expect expand(compress(held, journal, house_style), journal) == held
   }
 }
@@ -208,7 +205,7 @@ test "a history with any one slip is refused, or else its issues can be written"
     histories = history.parse([Source { name: "history", text }]) catch _ { continue }
     journal = histories.journal("J") catch _ { continue }
     for pattern in ["#", "#.", "a#"] {
-      held = drawn(pattern.repeat(journal.issue_count()).first_bytes(journal.issue_count()))
+      held = pictured(pattern.repeat(journal.issue_count()).first_bytes(journal.issue_count()))
       expect expands_to(compress(held, journal, style.parse("compact, years")), journal, held)
     }
   }
@@ -299,7 +296,7 @@ test "an issue whose dates run backward, from one line to the next, reads back" 
     v.2 (1989) semiannual, dated spring fall
     v.1:no.2/v.2:no.1 combined
     """)
-  expect compress(drawn(".#."), journal, style.parse("abbreviated, dates"))
+  expect compress(pictured(".#."), journal, style.parse("abbreviated, dates"))
     == "vol. 1 no. 2/vol. 2 no. 1 (Dec. 1990/spring 1989)"
 }
 
