@@ -1,4 +1,4 @@
-import ./history
+import ./fixtures { journal_of }
 import ./pictures { pictured }
 
 fn applied(
@@ -7,10 +7,9 @@ fn applied(
   withdrawals: Str = "",
   published: Str = "v.1-4 (1991-1994) annual",
 ) -> Outcome {
-  histories = history.parse([Source { name: "h", text: "journal J\n{published}" }])
   changes = parse([Source { name: "in", text: arrivals }], :arrival)
     + parse([Source { name: "out", text: withdrawals }], :withdrawal)
-  apply(pictured(before), changes, histories.journal("J"))
+  apply(pictured(before), changes, journal_of("journal J\n{published}"))
 }
 
 test "a change is written as a statement is" {

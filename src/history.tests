@@ -1,3 +1,4 @@
+import ./fixtures { journal_of }
 import ./model/periodical
 
 fn cover_text(journal: Journal, issue: Size) -> Text {
@@ -16,8 +17,7 @@ fn published(lines: Str) -> Text {
 }
 
 fn list_issues(text: Str) -> Text {
-  histories = parse([Source { name: "h", text }])
-  journal = histories.journal("J")
+  journal = journal_of(text)
   List.filled_by(journal.issue_count(), issue => cover_text(journal, issue)).join(" ")
 }
 
@@ -136,8 +136,7 @@ fn year_text(year: Int, is_split: Bool) -> Text {
 test "a line of volumes that's accepted agrees with its own years" {
   (count, last) = (each(1..=12), each(1990..=1996))
   range = "v.1-{count} ({year_text(1990, each(false, true))}-{year_text(last, each(false, true))})"
-  histories = parse([Source { name: "h", text: "journal J\n{range} 1 issue" }]) catch _ { return }
-  journal = histories.journal("J")
+  journal = journal_of("journal J\n{range} 1 issue") catch _ { return }
   expect journal.locate(citation.parse(range, lone => journal.numbering_of(lone))[0]).length()
     == count
 }
@@ -174,9 +173,7 @@ test "an unpublished volume alone doesn't make a series" {
     == "journal J: ser.2 v.3 is unpublished, but its series has no other volumes"
 }
 
-fn issue_count(lines: Str) -> Int {
-  parse([Source { name: "h", text: "journal J\n{lines}" }]).journal("J").issue_count()
-}
+fn issue_count(lines: Str) -> Int { journal_of("journal J\n{lines}").issue_count() }
 
 test "a count that no journal could have is refused" {
   expect issue_count("v.1 (1990) 1990199 issues") fails Mistake {
@@ -192,8 +189,7 @@ test "a journal may have exactly the most numbers that are allowed" {
 
 // Lists each issue's date, or a hyphen if it has none.
 fn dates(lines: Str) -> Text {
-  histories = parse([Source { name: "h", text: "journal J\n{lines}" }])
-  journal = histories.journal("J")
+  journal = journal_of("journal J\n{lines}")
   List
     .filled_by(journal.issue_count(), issue => journal.cover(issue).opening_date?.text() else "-")
     .join(" ")

@@ -1,6 +1,7 @@
 // Compares whole revisions with a model, on generated journals. The model writes its input one
 // issue at a time, and reads the revised statement with a small reader of its own.
 import sim
+import ./fixtures { histories_of }
 import ./model/cataloger
 import ./model/periodical
 import ./source { Source }
@@ -137,7 +138,7 @@ fn check_revision(plans: [Plan], lists_lacking: Bool) {
   revised = revise(
     holdings.parse(Source { name: "file", text: head + before }),
     change_list(withdrawals, :withdrawal) + change_list(arrivals.reversed(), :arrival),
-    history.parse([Source { name: "history", text: history_text }]),
+    histories_of(history_text),
   )
 
   after = revised.text.strip_prefix(head) else panic("the file's head has changed")
@@ -224,9 +225,7 @@ fn received_beside(written: Str, also_known: Str = "") -> Text {
   revise(
     holdings.parse(Source { name: "file", text: "{head}{written}: v.1\n" }),
     changes.parse([Source { name: "list", text: "L Études: v.2" }], :arrival),
-    history.parse([
-      Source { name: "history", text: "journal Études\nv.1-2 (1990-1991) annual\n{also_known}" },
-    ]),
+    histories_of("journal Études\nv.1-2 (1990-1991) annual\n{also_known}"),
   ).text.trim_prefix(head)
 }
 
@@ -271,7 +270,7 @@ fn mistakes_in(lines: Str, history_text: Str, withdrawn: Str) -> List<Text> {
   _ = revise(
     holdings.parse(Source { name: "file", text: "library L\nstyle compact\n{lines}" }),
     change_list([withdrawn], :withdrawal),
-    history.parse([Source { name: "history", text: history_text }]),
+    histories_of(history_text),
   ) catch e {
     return match e {
       Mistake(one) => [one.message]

@@ -1,6 +1,5 @@
-import ./history
+import ./fixtures { journal_of }
 import ./pictures { pictured }
-import ./source { Source }
 
 // Its issues are:  v.1 1 2 3 | v.2 1 2/3 | v.3 2 3/ | v.4 /1 2 3 | n.s. v.1 1 2 | v.3/4 1 2 | v.5 1
 const sample_history = """
@@ -14,14 +13,11 @@ const sample_history = """
   n.s. v.5 (2003) 1 issue so far
   """
 
-fn sample() -> Journal {
-  histories = history.parse([Source { name: "history", text: sample_history }])
-  histories.journal("J")
-}
+fn sample() -> Journal { journal_of(sample_history) }
 
-fn complaint(text: Str) -> Text {
-  _ = expand(text, sample()) catch e { return e.message }
-  "accepted"
+pub fn complaint(text: Str, journal: Journal = sample()) -> Text {
+  _ = expand(text, journal) catch e { return e.message }
+  "accepted {text}"
 }
 
 test "a statement expands to published issues" {
@@ -46,9 +42,7 @@ test "to lack an unpublished issue is to lack nothing" {
 }
 
 test "a combined issue that never came out may be lacking or end a range, but isn't held" {
-  text = "{sample_history}\nv.2, v.3:no.3/v.4:no.1 unpublished"
-  histories = history.parse([Source { name: "history", text }])
-  journal = histories.journal("J")
+  journal = journal_of("{sample_history}\nv.2, v.3:no.3/v.4:no.1 unpublished")
   expect expand("v.1-4, lacking v.2:no.2/3, v.3:no.3/v.4:no.1 (1992/1993)", journal)
     == pictured("### # ## .. .. .")
   expect expand("v.2:no.2/3-v.3:no.3/v.4:no.1", journal) == pictured("... # .. .. .. .")
@@ -97,8 +91,7 @@ fn sharing_ranges() -> List<(Text, List<Int>)> {
 }
 
 test "a range after 'lacking' is read if it adds an issue, and repeats only shared ones" {
-  histories = history.parse([Source { name: "history", text: sharing_history }])
-  (journal, ranges) = (histories.journal("J"), sharing_ranges())
+  (journal, ranges) = (journal_of(sharing_history), sharing_ranges())
   for (gap, lacking) in ranges {
     for (other, listed) in ranges {
       for (later, added) in ranges {
@@ -154,8 +147,7 @@ test "an empty shelf" { expect written("... .. .. .. .. .. .") == "none" }
 
 test "a volume that came out late reads back with its years" {
   text = "journal J\nv.1 (1995) annual\nv.2 (1990) 2 issues\nv.1:no.1/v.2:no.1 combined"
-  histories = history.parse([Source { name: "history", text }])
-  expect compress(pictured("##"), histories.journal("J"), style.parse("compact, years"))
+  expect compress(pictured("##"), journal_of(text), style.parse("compact, years"))
     == "v.1-2 (1995-1990)"
 }
 
@@ -202,8 +194,7 @@ test "a history with any one slip is refused, or else its issues can be written"
   slip = each("", "0", "2", "9", "-", "/", ",", ";", ":", "(", ")", " ", "\n", "#")
   for at in 0..sample_history.size {
     text = "{sample_history[..at]}{slip}{sample_history[at + 1..]}"
-    histories = history.parse([Source { name: "history", text }]) catch _ { continue }
-    journal = histories.journal("J") catch _ { continue }
+    journal = journal_of(text) catch _ { continue }
     for pattern in ["#", "#.", "a#"] {
       held = pictured(pattern.repeat(journal.issue_count()).first_bytes(journal.issue_count()))
       expect expands_to(compress(held, journal, style.parse("compact, years")), journal, held)
@@ -218,11 +209,6 @@ const dated_history = sample_history
   .replace("3 issues", "3 issues, dated Jan. May Sept.")
   .replace("02) semiannual", "02) semiannual, dated fall/winter spring/summer")
   .replace("so far", "so far, dated Jan./Mar.")
-
-fn journal_of(text: Str) -> Journal {
-  histories = history.parse([Source { name: "history", text }])
-  histories.journal("J")
-}
 
 // Returns what a statement means, by numbers alone, or else the mistake in it.
 fn by_number(text: Str, published: Str = dated_history) -> Text {

@@ -1,3 +1,5 @@
+import ./fixtures { histories_of }
+
 // v.5 and v.6 share an issue.
 const history_text = """
   journal J
@@ -18,7 +20,7 @@ fn outcome(
   arrivals: Str = "",
   withdrawals: Str = "",
 ) -> List<Text> {
-  histories = history.parse([Source { name: "h", text: history_text }])
+  histories = histories_of(history_text)
   files = [("A", a), ("B", b), ("C", c)].map(((code, lines)) => {
     holdings.parse(Source { name: code, text: "library {code}\nstyle compact\n{lines}" })
   })
