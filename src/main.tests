@@ -23,7 +23,7 @@ const marlow = "{marlow_head}J: volumes 1 to 12, lacking issue 3 of volume 7\n"
 const quay_head = "library QUAY\nstyle compact\n"
 const quay = "{quay_head}J: v.1-3 [annex]\nK: vols. 1-2, 3\n"
 
-fn with_tool(scene: fn()) {
+pub fn with_tool(scene: fn()) {
   scenarios.run(
     main,
     autostart: false,
@@ -78,51 +78,6 @@ fn run_apply(
   write_file("in", arrivals)
   write_file("out", withdrawals)
   run_command("apply --history h --arrivals in --withdrawals out {operands}")
-}
-
-test "the spec's example: the missing issue arrives" with scenarios {
-  with_tool(() => {
-    shown = CommandResult {
-      stdout: "MAR J\n- volumes 1 to 12, lacking issue 3 of volume 7\n+ volumes 1 to 12\n",
-    }
-
-    expect run_apply("MAR J: v.7:no.3", operands: "--dry-run mar") == shown
-    expect read_file("mar") == marlow
-    expect run_apply("MAR J: v.7:no.3") == shown
-    expect read_file("mar") == "{marlow_head}J: volumes 1 to 12\n"
-    expect read_file("quay") == quay
-  })
-}
-
-test "a withdrawal splits a range, and both halves keep its note" with scenarios {
-  with_tool(() => {
-    expect run_apply("QUAY J: v.4 [annex], v.5; n.s. v.1", "QUAY J: v.2:no.2").exit_code == 0
-    expect read_file("quay")
-      == "{quay_head}J: v.1-v.2:no.1 [annex],v.2:no.3-v.4 [annex],v.5; n.s. v.1\nK: vols. 1-2, 3\n"
-  })
-}
-
-test "a journal may be started or given up" with scenarios {
-  with_tool(() => {
-    expect run_apply("MAR K: v.2", "MAR J: v.1-12").exit_code == 0
-    expect read_file("mar") == "{marlow_head}J: none\nK: volume 2\n"
-  })
-}
-
-test "a statement keeps its wording if its issues don't change" with scenarios {
-  with_tool(() => {
-    expect run_apply("QUAY K: v.2")
-      == CommandResult { stderr: "in:1: warning: already held: v.2:no.1 (1991)\n" }
-    expect read_file("quay") == quay
-  })
-}
-
-test "a statement that isn't affected needn't be understood" with scenarios {
-  with_tool(() => {
-    write_file("quay", "{quay_head}X: current year only\nK: v.1\n")
-    expect run_apply("QUAY K: v.2").exit_code == 0
-    expect read_file("quay") == "{quay_head}X: current year only\nK: v.1-2\n"
-  })
 }
 
 const annual = "v.1-60 (1950-2009) annual"
@@ -226,109 +181,12 @@ test "several volumes in each split year are dated by it" with scenarios {
   )
 }
 
-test "a mistake anywhere leaves every file alone" with scenarios {
-  with_tool(() => {
-    good = "MAR J: v.7:no.3\n"
-    expect run_apply("{good}QUAY J: v.4:no.3", "QUAY X: v.1") == CommandResult {
-      exit_code: 1,
-      stderr: "in:2: v.4:no.3 was never published\nout:1: there's no history for the journal X\n",
-    }
-
-    expect run_apply("{good}ZED J: v.1")
-      == CommandResult { exit_code: 1, stderr: "in:2: no file was given for the library ZED\n" }
-    expect run_apply(good, operands: "mar mar")
-      == CommandResult { exit_code: 1, stderr: "two files are for the library MAR\n" }
-    expect run_command("apply --history h mar").exit_code == 2
-    expect read_file("mar") == marlow and read_file("quay") == quay
-  })
-}
-
-test "a mistake in a statement that's affected leaves every file alone" with scenarios {
-  with_tool(() => {
-    write_file("quay", "{quay_head}J: v.1-13\nK: v.1\n")
-    expect run_apply("MAR J: v.7:no.3\nQUAY J: v.1\nQUAY K: v.2")
-      == CommandResult { exit_code: 1, stderr: "quay:3: the history has no v.13\n" }
-    expect read_file("mar") == marlow and read_file("quay") == "{quay_head}J: v.1-13\nK: v.1\n"
-  })
-}
-
-test "an exception whose year is another series' doesn't erase a gap" with scenarios {
-  volumes = "v.1-4 (1990-1993) quarterly\nn.s. v.1-4 (2000-2003) quarterly"
-  exception = each("v.2:no.3 (2001) unpublished", "v.2:no.3/4 (2001) combined")
-  with_tool(() => {
-    write_file("h", "journal J\n{volumes}\n{exception}\n")
-    write_file("quay", "{quay_head}J: v.1-3, lacking v.2:no.3\n")
-    expect run_apply("QUAY J: v.4")
-      == CommandResult { exit_code: 1, stderr: "h:4: v.2:no.3 is from 1991, not 2001\n" }
-    expect read_file("quay") == "{quay_head}J: v.1-3, lacking v.2:no.3\n"
-  })
-}
-
-test "a comment that ends in CR alone doesn't hide the lines after it" with scenarios {
-  with_tool(() => {
-    expect run_apply("# March\rMAR J: v.7:no.3\rQUAY K: v.4\r") == CommandResult {
-      exit_code: 1,
-      stderr: "in:1: a line ends with CR alone (save the file with LF or CR LF)\n",
-    }
-  })
-}
-
-test "a no-break space after a journal's key doesn't start a second statement" with scenarios {
-  with_tool(() => {
-    write_file("quay", "{quay_head}K\u{a0}: v.1-3\n")
-    expect run_apply("QUAY K: v.4") == CommandResult {
-      exit_code: 1,
-      stderr: "quay:3: this journal has no history, but looks like K (retype its key)\n",
-    }
-
-    expect read_file("quay") == "{quay_head}K\u{a0}: v.1-3\n"
-  })
-}
-
-test "a control character after a journal's key doesn't start a second statement" with scenarios {
-  key = "K{each("\u{1f}", "\u{0}", "\u{1a}", "\u{7f}", "\u{81}")}"
-  with_tool(() => {
-    write_file("quay", "{quay_head}{key}: v.1-3\n")
-    expect run_apply("QUAY K: v.4") == CommandResult {
-      exit_code: 1,
-      stderr: "quay:3: this journal has no history, but looks like K (retype its key)\n",
-    }
-
-    expect read_file("quay") == "{quay_head}{key}: v.1-3\n"
-  })
-}
-
 // v.10 and v.11 share an issue.
 const estuary = """
   v.1-6 (1990-1995) quarterly
   v.7-12 (1996-2001) monthly, combining 7/8
   v.10:no.12/v.11:no.1 combined
   """
-
-const wrapped = "library MAR\nstyle compact, lacking\nJES: v.1-3\n  v.5:no.1-v.6\n"
-
-test "a withdrawal from a statement that runs onto a second line is refused" with scenarios {
-  with_tool(() => {
-    write_file("h", "{history_text}\njournal JES\n{estuary}\n")
-    write_file("mar", wrapped)
-    expect run_apply("QUAY K: v.4", "MAR JES: v.6", "quay mar") == CommandResult {
-      exit_code: 1,
-      stderr: "mar:4: this looks like more of JES's statement (a statement has to be on one line)\n",
-    }
-
-    expect read_file("mar") == wrapped and read_file("quay") == quay
-  })
-}
-
-test "a wrapped statement that no change names is passed over" with scenarios {
-  with_tool(() => {
-    write_file("h", "journal JES\n{estuary}\njournal TIDE\nv.1-30 (1980-2009) annual\n")
-    write_file("mar", "{wrapped}TIDE: v.1-20\nV.A.M.: v.1-9\n")
-    expect run_apply("MAR TIDE: v.21", operands: "mar")
-      == CommandResult { stdout: "MAR TIDE\n- v.1-20\n+ v.1-21\n" }
-    expect read_file("mar") == "{wrapped}TIDE: v.1-21\nV.A.M.: v.1-9\n"
-  })
-}
 
 test "a volume isn't listed twice for sharing an issue with the one before it" with scenarios {
   check_rewrite(
