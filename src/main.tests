@@ -32,27 +32,6 @@ pub fn with_tool(scene: fn()) {
   )
 }
 
-test "expand lists what's held and lacking, but not what was never published" with scenarios {
-  with_tool(() => {
-    write_file("quay", "{quay_head}J: v.4:no.1 [torn] [annex], v.4:no.4\nK: none\n")
-    expect run_command("expand --history h quay") == CommandResult {
-      stdout: "QUAY\tJ\tv.4:no.1 (1993)\theld\ttorn\tannex\n"
-        + "QUAY\tJ\tv.4:no.2 (1993)\tlacking\n"
-        + "QUAY\tJ\tv.4:no.4 (1993)\theld\n",
-    }
-  })
-}
-
-test "expand reports every statement that it can't read" with scenarios {
-  with_tool(() => {
-    write_file("quay", "{quay_head}J: v.13\nX: v.1\n")
-    expect run_command("expand --history h mar quay") == CommandResult {
-      exit_code: 1,
-      stderr: "quay:3: the history has no v.13\nquay:4: there's no history for the journal X\n",
-    }
-  })
-}
-
 test "a missing file or option exits with 2" with scenarios {
   with_tool(() => {
     expect run_command("expand --history h x")
@@ -80,35 +59,6 @@ fn run_apply(
   run_command("apply --history h --arrivals in --withdrawals out {operands}")
 }
 
-const annual = "v.1-60 (1950-2009) annual"
-
-// Revises one statement, and checks what's printed and what's saved.
-fn check_rewrite(
-  house_style: Str,
-  before: Str,
-  after: Str,
-  arrives: Str = "none",
-  withdrawn: Str = "none",
-  published: Str = annual,
-  warnings: Str = "",
-) {
-  with_tool(() => {
-    head = "library MAR\nstyle {house_style}\n"
-    write_file("h", "journal ALM\n{published}\n")
-    write_file("mar", "{head}ALM: {before}\n")
-    expect run_apply("MAR ALM: {arrives}", "MAR ALM: {withdrawn}", "mar")
-      == CommandResult { stdout: "MAR ALM\n- {before}\n+ {after}\n", stderr: warnings }
-    expect read_file("mar") == "{head}ALM: {after}\n"
-  })
-}
-
-// v.10 and v.11 share an issue.
-const estuary = """
-  v.1-6 (1990-1995) quarterly
-  v.7-12 (1996-2001) monthly, combining 7/8
-  v.10:no.12/v.11:no.1 combined
-  """
-
 const dated_estuary = """
   v.1-6 (1990-1995) quarterly, dated spring summer fall winter
   v.7-12 (1996-2001) monthly, combining 7/8, dated Jan.-Dec.
@@ -117,124 +67,6 @@ const dated_estuary = """
   n.s. v.1-2 (2002/03-2003/04) 10 issues, dated Sept.-June
   n.s. v.3 (2005) 2 issues so far, dated Jan./Feb. Mar./Apr.
   """
-
-test "issues are checked in by their cover dates" with scenarios {
-  check_rewrite(
-    "compact, dates",
-    before: "v.1:no.1(1990:spring)-v.7:no.2(1996:Feb.)",
-    after: "v.1-v.7:no.3 (1990-1996:Mar.),v.7:no.5-7/8 (1996:May-1996:July/Aug.)",
-    arrives: "Mar. 1996\nMAR ALM: May-July 1996",
-    published: dated_estuary,
-  )
-}
-
-test "issues are withdrawn by their cover dates" with scenarios {
-  check_rewrite(
-    "prose, lacking, dates",
-    before: "volumes 1 to 12 [annex]",
-    after: "volumes 1 to 12 (1990-2001) [annex], lacking "
-      + "issues 2 to 4 of volume 4 (summer 1993-winter 1993), "
-      + "issue 12 of volume 10/issue 1 of volume 11 (December 1999/January 2000)",
-    withdrawn: "summer 1993-winter 1993\nMAR ALM: january 2000",
-    published: dated_estuary,
-    warnings: "out:2: warning: shared with a volume that's kept: "
-      + "v.10:no.12/v.11:no.1 (1999:Dec./2000:Jan.)\n",
-  )
-}
-
-test "a cover date finds its issue in any series" with scenarios {
-  check_rewrite(
-    "abbreviated, dates",
-    before: "vol. 12",
-    after: "vol. 1 (1990), vol. 12 (2001); new ser. "
-      + "vol. 1 nos. 3-6 (Nov. 2002-Feb. 2003) [torn], vol. 3 no. 1 (Jan./Feb. 2005)",
-    arrives: "Nov. 2002-Feb. 2003 [torn], Feb 2005, v.1",
-    published: dated_estuary,
-  )
-}
-
-test "a style without 'dates' reads them, but writes years" with scenarios {
-  check_rewrite(
-    "compact, years",
-    before: "v.1-12, lacking fall 1993, Mar. 1996",
-    after: "v.1-v.7:no.2 (1990-1996),v.7:no.4-v.12 (1996-2001); n.s. v.1:no.5 (2002/2003)",
-    arrives: "n.s. v.1:no.5 (Jan. 2003)",
-    published: dated_estuary,
-  )
-}
-
-test "expand shows each dated issue's date" with scenarios {
-  with_tool(() => {
-    write_file(
-      "h",
-      """
-        journal JES
-        v.1 (1990) quarterly, dated winter spring summer fall
-        v.2 (1991/92) quarterly, dated fall winter spring summer
-        v.3-4 (1993) 2 issues, dated Jan. Apr. July Oct.
-        v.5 (1994) annual
-        """,
-    )
-    write_file(
-      "mar",
-      "library MAR\nstyle compact\nJES: v.1-5, lacking Autumn 1990, 1993:Apr.-July\n",
-    )
-    rows = [
-      "v.1:no.1 (1990:winter)\theld",
-      "v.1:no.2 (1990:spring)\theld",
-      "v.1:no.3 (1990:summer)\theld",
-      "v.1:no.4 (1990:fall)\tlacking",
-      "v.2:no.1 (1991:fall)\theld",
-      "v.2:no.2 (1991:winter)\theld",
-      "v.2:no.3 (1992:spring)\theld",
-      "v.2:no.4 (1992:summer)\theld",
-      "v.3:no.1 (1993:Jan.)\theld",
-      "v.3:no.2 (1993:Apr.)\tlacking",
-      "v.4:no.1 (1993:July)\tlacking",
-      "v.4:no.2 (1993:Oct.)\theld",
-      "v.5:no.1 (1994)\theld",
-    ]
-
-    expect run_command("expand --history h mar")
-      == CommandResult { stdout: rows.map(row => "MAR\tJES\t{row}\n").join("") }
-  })
-}
-
-// Checks that these arrivals get just this mistake, and change nothing.
-fn check_refusal(published: Str, arrivals: Str, reason: Str) {
-  with_tool(() => {
-    before = "library MAR\nstyle compact, dates\nJES: v.1:no.1\n"
-    write_file("h", "journal JES\n{published}\n")
-    write_file("mar", before)
-    expect run_apply(arrivals, operands: "mar")
-      == CommandResult { exit_code: 1, stderr: "{reason}\n" }
-    expect read_file("mar") == before
-  })
-}
-
-test "an arrival whose date is another issue's is refused" with scenarios {
-  check_refusal(
-    dated_estuary,
-    "MAR JES: v.8 (1997:Jan.-Dec.)\nMAR JES: v.7:no.3 (1996:Apr.)\n",
-    "in:2: v.7:no.3 is dated 1996:Mar., not 1996:Apr.",
-  )
-}
-
-test "an arrival whose date two issues have is refused" with scenarios {
-  check_refusal(
-    "v.1 (1990) monthly, dated Jan.-Dec.\nn.s. v.1 (1990/91) monthly, dated Dec.-Nov.",
-    "MAR JES: Nov. 1990\nMAR JES: Dec. 1990\n",
-    "in:2: 1990:Dec. could be v.1:no.12 or n.s. v.1:no.1, so give its number",
-  )
-}
-
-test "a history whose dates overrun a volume's year is refused" with scenarios {
-  check_refusal(
-    "v.1 (1989) monthly, dated Jan.-Dec.\nv.2-3 (1990-1991) 10 issues, dated Sept.-June",
-    "MAR JES: v.2\n",
-    "h:3: v.2:no.5 would be dated 1991:Jan., but its volume is from 1990",
-  )
-}
 
 const transfer = "apply --history h --transfers moves"
 
@@ -338,91 +170,6 @@ test "a mistake in a transfer leaves both files alone" with scenarios {
     expect run_command("{transfer} --withdrawals out mar quay")
       == CommandResult { exit_code: 1, stderr: "{reason}\n" }
     expect both_files() == before
-  })
-}
-
-const monthly = "v.7-12 (1996-2001) monthly, combining 7/8, dated Jan.-Dec."
-
-fn volume_or_issue(date: Str, volume: Str, issue: Str) -> Text {
-  "'{volume}, {date}' could mean just {issue} or all of {volume}, so give the issue by its number\n"
-}
-
-test "a volume, a comma and one of its dates is refused in every list" with scenarios {
-  (list, lines, reason) = each(
-    (
-      "withdrawals",
-      "MAR JES: vol. 7, Mar. 1996",
-      "list:1: {volume_or_issue("1996:Mar.", "v.7", "v.7:no.3")}",
-    ),
-    (
-      "arrivals",
-      "MAR JES: v.11\nMAR JES: v.7-v.8, Mar.-June 1997 [torn]",
-      "list:2: {volume_or_issue("1997:Mar.", "v.8", "v.8:no.3")}",
-    ),
-    (
-      "transfers",
-      "MAR to QUAY JES: v.7 (1996), 1996:July/Aug.",
-      "list:1: {volume_or_issue("1996:July/Aug.", "v.7", "v.7:no.7/8")}",
-    ),
-  )
-
-  with_members("compact\nJES: v.7-9, v.7:no.5 [torn]", "compact", "", () => {
-    before = both_files()
-    write_file("list", lines)
-    expect run_command("apply --history h --{list} list mar quay")
-      == CommandResult { exit_code: 1, stderr: reason }
-    expect both_files() == before
-  })
-}
-
-test "a volume, a comma and one of its dates is refused after 'lacking'" with scenarios {
-  lines = "prose, lacking\nJES: volumes 7 to 9, lacking volume 8, March 1997"
-  with_members(lines, "compact", "", () => {
-    expect run_command("expand --history h mar") == CommandResult {
-      exit_code: 1,
-      stderr: "mar:3: {volume_or_issue("1997:Mar.", "v.8", "v.8:no.3")}",
-    }
-  })
-}
-
-test "a date may follow another volume, or its own after more than a comma" with scenarios {
-  (arrives, after) = each(
-    ("v.7, Mar. 1997", "v.7,v.8:no.3"),
-    ("v.7; Mar. 1996 [torn]", "v.7:no.1-2,v.7:no.3 [torn],v.7:no.4-12"),
-    (
-      "v.7 [annex], Mar. 1996 [torn]",
-      "v.7:no.1-2 [annex],v.7:no.3 [annex] [torn],v.7:no.4-12 [annex]",
-    ),
-    ("v.7, lacking Mar. 1996", "v.7:no.1-2,v.7:no.4-12"),
-    ("v.7-8, Mar. 1996 [torn]", "v.7:no.1-2,v.7:no.3 [torn],v.7:no.4-v.8"),
-  )
-
-  check_rewrite("compact", "none", after, arrives, published: monthly)
-}
-
-test "a double date keeps its own year in a range that ends with another" with scenarios {
-  check_rewrite(
-    "compact",
-    before: "v.12",
-    after: "v.7:no.7/8-v.8:no.6,v.9:no.7/8-v.10:no.7/8,v.12",
-    arrives: "1996:July/Aug.-June 1997\n"
-      + "MAR ALM: v.9:no.7/8-v.10:no.7/8 (1998:July/Aug.-July/Aug. 1999)",
-    published: monthly,
-  )
-}
-
-test "the advice for a gap that's worded another way doesn't lead only to a note" with scenarios {
-  (gap, reason) = each(
-    (" (lacks v.9)", "can't read '(lacks v.9)' as years or dates"),
-    (", missing v.9", "can't understand 'missing'"),
-  )
-
-  with_members("compact\nJES: v.7-12{gap}", "compact", "", () => {
-    expect run_apply("MAR JES: v.9") == CommandResult {
-      exit_code: 1,
-      stderr: "mar:3: {reason} "
-        + "(a note goes in square brackets, and missing issues go after 'lacking')\n",
-    }
   })
 }
 

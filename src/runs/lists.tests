@@ -128,3 +128,15 @@ test "a wrapped statement that no change names is passed over" with scenarios {
     expect contents("mar") == "{wrapped}K: v.1-9\nV.A.M.: v.1-9\n"
   })
 }
+
+test "the advice for a gap that's worded another way doesn't lead only to a note" with scenarios {
+  (gap, reason) = each(
+    (" (lacks v.9)", "can't read '(lacks v.9)' as years or dates"),
+    (", missing v.9", "can't understand 'missing'"),
+  )
+
+  check_refusal(
+    Layout { mar: mar_file("J: v.7-12{gap}", "compact"), arrivals: "MAR J: v.9" },
+    "mar:3: {reason} (a note goes in square brackets, and missing issues go after 'lacking')",
+  )
+}
