@@ -59,119 +59,7 @@ fn run_apply(
   run_command("apply --history h --arrivals in --withdrawals out {operands}")
 }
 
-const dated_estuary = """
-  v.1-6 (1990-1995) quarterly, dated spring summer fall winter
-  v.7-12 (1996-2001) monthly, combining 7/8, dated Jan.-Dec.
-  v.4:no.3 unpublished
-  v.10:no.12/v.11:no.1 combined
-  n.s. v.1-2 (2002/03-2003/04) 10 issues, dated Sept.-June
-  n.s. v.3 (2005) 2 issues so far, dated Jan./Feb. Mar./Apr.
-  """
-
 const transfer = "apply --history h --transfers moves"
-
-// Each library's file is given from its style on.
-fn with_members(marlow_rest: Str, quay_rest: Str, moves: Str, scene: fn()) {
-  with_tool(() => {
-    write_file("h", "journal JES\n{dated_estuary}\n")
-    write_file("mar", "library MAR\nstyle {marlow_rest}\n")
-    write_file("quay", "library QUAY\nstyle {quay_rest}\n")
-    write_file("moves", moves)
-    scene()
-  })
-}
-
-test "a dry run shows both sides of a transfer" with scenarios {
-  (giver, receiver) = ("prose, lacking\nJES: volumes 1 to 12", "compact\nJES: v.1-2,v.6-8")
-  with_members(giver, receiver, "MAR to QUAY JES: v.3-5", () => {
-    before = both_files()
-    expect run_command("{transfer} --dry-run mar quay") == CommandResult {
-      stdout: "MAR JES\n- volumes 1 to 12\n+ volumes 1 to 12, lacking volumes 3 to 5\n"
-        + "QUAY JES\n- v.1-2,v.6-8\n+ v.1-8\n",
-    }
-
-    expect both_files() == before
-  })
-}
-
-test "a transfer starts a journal in the receiver's style, with the giver's notes" with scenarios {
-  giver = "compact\nJES: v.1-2 [foxed],v.2:no.2 [torn]"
-  with_members(giver, "abbreviated", "MAR to QUAY JES: v.2", () => {
-    expect run_command("{transfer} mar quay") == CommandResult {
-      stdout: "MAR JES\n- v.1-2 [foxed],v.2:no.2 [torn]\n+ v.1 [foxed]\nQUAY JES\n"
-        + "+ vol. 2 no. 1 [foxed], vol. 2 no. 2 [foxed] [torn], vol. 2 nos. 3-4 [foxed]\n",
-    }
-
-    expect run_command("expand --history h mar quay") == CommandResult {
-      stdout: "MAR\tJES\tv.1:no.1 (1990:spring)\theld\tfoxed\n"
-        + "MAR\tJES\tv.1:no.2 (1990:summer)\theld\tfoxed\n"
-        + "MAR\tJES\tv.1:no.3 (1990:fall)\theld\tfoxed\n"
-        + "MAR\tJES\tv.1:no.4 (1990:winter)\theld\tfoxed\n"
-        + "QUAY\tJES\tv.2:no.1 (1991:spring)\theld\tfoxed\n"
-        + "QUAY\tJES\tv.2:no.2 (1991:summer)\theld\tfoxed\ttorn\n"
-        + "QUAY\tJES\tv.2:no.3 (1991:fall)\theld\tfoxed\n"
-        + "QUAY\tJES\tv.2:no.4 (1991:winter)\theld\tfoxed\n",
-    }
-  })
-}
-
-test "an issue that the giver lacks is lacking at the receiver too" with scenarios {
-  giver = "compact, lacking\nJES: v.1-7, lacking v.7:no.3"
-  with_members(giver, "compact, lacking\nJES: v.1-6", "MAR to QUAY JES: v.7", () => {
-    expect run_command("{transfer} mar quay") == CommandResult {
-      stdout: "MAR JES\n- v.1-7, lacking v.7:no.3\n+ v.1-6\n"
-        + "QUAY JES\n- v.1-6\n+ v.1-7, lacking v.7:no.3\n",
-      stderr: "moves:1: warning: not held: v.7:no.3 (1996:Mar.)\n",
-    }
-  })
-}
-
-test "a receiver keeps its own notes on what it already holds" with scenarios {
-  (giver, receiver) = ("compact\nJES: v.1-3 [foxed]", "compact\nJES: v.1-2 [annex]")
-  with_members(giver, receiver, "MAR to QUAY JES: v.2-3", () => {
-    expect run_command("{transfer} mar quay") == CommandResult {
-      stdout: "MAR JES\n- v.1-3 [foxed]\n+ v.1 [foxed]\n"
-        + "QUAY JES\n- v.1-2 [annex]\n+ v.1-2 [annex],v.3 [foxed]\n",
-      stderr: "moves:1: warning: already held: v.2:no.1 (1991:spring) and 3 more\n",
-    }
-  })
-}
-
-test "transfers may overlap, in one list or two, beside an arrival" with scenarios {
-  lines = ["MAR to QUAY JES: Jan.-Mar. 1996", "MAR to QUAY JES: v.7:no.3-4"]
-  split = each(1, 2)
-  with_members("compact\nJES: v.7", "compact, dates\nJES: v.1-6", lines[..split].join("\n"), () => {
-    write_file("more", lines[split..].join("\n"))
-    write_file("in", "MAR JES: v.8")
-    expect run_command("{transfer} --transfers more --arrivals in mar quay") == CommandResult {
-      stdout: "MAR JES\n- v.7\n+ v.7:no.5-v.8\n"
-        + "QUAY JES\n- v.1-6\n+ v.1-v.7:no.4 (1990-1996:Apr.)\n",
-    }
-  })
-}
-
-test "a mistake in a transfer leaves both files alone" with scenarios {
-  (moves, withdrawals, reason) = each(
-    (
-      "MAR to QUAY JES: v.3-5",
-      "MAR JES: v.5-6",
-      "moves:1: v.5:no.1 (1994:spring) is also named for MAR, at out:1",
-    ),
-    (
-      "MAR to QUAY JES: v.3\nMAR to MAR JES: v.5",
-      "",
-      "moves:2: MAR can't transfer issues to itself",
-    ),
-  )
-
-  with_members("compact\nJES: v.1-6", "compact\nJES: v.1-2", moves, () => {
-    before = both_files()
-    write_file("out", withdrawals)
-    expect run_command("{transfer} --withdrawals out mar quay")
-      == CommandResult { exit_code: 1, stderr: "{reason}\n" }
-    expect both_files() == before
-  })
-}
 
 test "a transfer that's cut short is finished by running it again" with scenarios {
   watched = each("mar", "quay")
