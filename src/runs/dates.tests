@@ -5,6 +5,7 @@ import ./harness {
 }
 
 const monthly = "v.7-12 (1996-2001) monthly, combining 7/8, dated Jan.-Dec."
+const sharing_monthly = "{monthly}\nv.10:no.12/v.11:no.1 combined"
 const first_issue_only = mar_file("J: v.1:no.1", "compact, dates")
 
 fn volume_or_issue(date: Str, volume: Str, issue: Str) -> Text {
@@ -140,4 +141,24 @@ test "a double date keeps its own year in a range that ends with another" with s
       + "MAR J: v.9:no.7/8-v.10:no.7/8 (1998:July/Aug.-July/Aug. 1999)",
     published: monthly,
   )
+}
+
+test "a month with no year shares the one after it, or else the one before" with scenarios {
+  check_rewrite(
+    "compact",
+    before: "v.9 (1998:Jan.-Dec.)-v.10:no.2 (Feb. 1999)",
+    after: "v.7:no.3-v.8:no.7/8,v.9-v.10:no.2,v.10:no.12/v.11:no.1-v.11:no.6,v.12:no.3-7/8",
+    arrives: "1996:Mar.-July/Aug. 1997\nMAR J: Dec. 1999/Jan.-June 2000\nMAR J: 2001:Mar.-July/Aug.",
+    published: sharing_monthly,
+  )
+}
+
+test "a year before a colon is for both halves, even if no issue then has them" with scenarios {
+  layout = Layout {
+    published: sharing_monthly,
+    mar: mar_file("J: v.7", "compact"),
+    arrivals: "MAR J: 1999:Dec./Jan.-June 2000",
+  }
+
+  check_refusal(layout, "in:1: the history has no issue dated 1999:Dec./Jan.")
 }

@@ -82,6 +82,25 @@ test "several volumes in each split year are dated by it" with scenarios {
   )
 }
 
+test "each series has its own part, and a skipped volume doesn't break one" with scenarios {
+  published = """
+    v.1-2 (1990-1991) quarterly, numbered from 1
+    n.s. v.1 (1992) semiannual
+    n.s. v.2 unpublished
+    n.s. v.3/4 (1994) semiannual
+    ser.3 v.1 (1995) 3 issues so far
+    """
+
+  check_rewrite(
+    "abbreviated, years",
+    before: "vol. 1",
+    after: "vol. 1-vol. 2 no. 6 (1990-1991); new ser. vols. 1-3/4 (1992-1994); "
+      + "ser. 3 vol. 1 nos. 1-3 (1995)",
+    arrives: "v.2:no.5-6; n.s. v.1, v.4; ser.3 v.1",
+    published: published,
+  )
+}
+
 test "a volume isn't listed twice for sharing an issue with the one before it" with scenarios {
   check_rewrite(
     "compact, lacking",

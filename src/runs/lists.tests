@@ -1,7 +1,7 @@
 // Runs with arrivals and withdrawals, and the mistakes that stop them.
 import server/scenarios { CommandResult, run_command }
 import ./harness {
-  Layout, apply, both_files, check_refusal, check_unchanged, contents, mar_file, quay_file,
+  Layout, apply, both_files, check_refusal, check_unchanged, contents, expand, mar_file, quay_file,
   with_files,
 }
 
@@ -39,6 +39,25 @@ test "a journal may be started or given up" with scenarios {
   with_files(Layout { arrivals: "MAR K: v.2", withdrawals: "MAR J: v.1-12" }, () => {
     expect run_command("{apply} mar quay").exit_code == 0
     expect contents("mar") == mar_file("J: none\nK: volume 2")
+  })
+}
+
+test "an arrival that's also withdrawn isn't held, and the file keeps its comment and CR LF"
+    with scenarios {
+  head = "# Shelf check\r\nlibrary MAR\r\nstyle compact\r\n\r\n"
+  layout = Layout {
+    mar: "{head}J: v.1-2 [annex]\r\n",
+    arrivals: "MAR J: v.3",
+    withdrawals: "MAR J: v.1-3",
+  }
+
+  with_files(layout, () => {
+    expect run_command("{apply} mar") == CommandResult {
+      stdout: "MAR J\n- v.1-2 [annex]\n+ none\n",
+      stderr: "in:1: warning: also withdrawn: v.3:no.1 (1992) and 3 more\n",
+    }
+
+    expect contents("mar") == "{head}J: none\r\n"
   })
 }
 
@@ -138,5 +157,19 @@ test "the advice for a gap that's worded another way doesn't lead only to a note
   check_refusal(
     Layout { mar: mar_file("J: v.7-12{gap}", "compact"), arrivals: "MAR J: v.9" },
     "mar:3: {reason} (a note goes in square brackets, and missing issues go after 'lacking')",
+  )
+}
+
+test "the advice for stray words in a history doesn't mention 'lacking'" with scenarios {
+  (line, reason) = each(
+    ("v.2:no.3 (strike) unpublished", "can't read '(strike)' as years or dates"),
+    ("v.2:no.3 strike unpublished", "can't understand 'strike'"),
+    ("v.7 (1996) annual, dated Easter", "can't understand 'Easter'"),
+  )
+
+  check_refusal(
+    Layout { published: "v.1-6 (1990-1995) quarterly\n{line}", mar: mar_file("J: v.1", "compact") },
+    "h:3: {reason} (a note goes in square brackets)",
+    "{expand} mar",
   )
 }

@@ -104,6 +104,32 @@ test "transfers may overlap, in one list or two, beside an arrival" with scenari
   })
 }
 
+test "an exchange beside a withdrawal carries notes both ways, and repeating it only warns"
+    with scenarios {
+  layout = Layout {
+    published: "v.1-6 (1990-1995) quarterly",
+    mar: mar_file("J: volumes 1 to 2, volume 5 [torn]"),
+    quay: quay_file("J: v.3 [moldy],v.4,v.6"),
+    withdrawals: "MAR J: v.1:no.2",
+    transfers: "MAR to QUAY J: v.5\nQUAY to MAR J: v.3",
+  }
+
+  with_files(layout, () => {
+    command = "{transfer} --withdrawals out mar quay"
+    expect run_command(command) == CommandResult {
+      stdout: "MAR J\n- volumes 1 to 2, volume 5 [torn]\n"
+        + "+ volumes 1 to 2, volume 3 [moldy], lacking issue 2 of volume 1\n"
+        + "QUAY J\n- v.3 [moldy],v.4,v.6\n+ v.4,v.5 [torn],v.6\n",
+    }
+
+    expect run_command(command) == CommandResult {
+      stderr: "out:1: warning: not held: v.1:no.2 (1990)\n"
+        + "moves:1: warning: not held: v.5:no.1 (1994) and 3 more\n"
+        + "moves:2: warning: not held: v.3:no.1 (1992) and 3 more\n",
+    }
+  })
+}
+
 test "a mistake in a transfer leaves both files alone" with scenarios {
   (transfers, withdrawals, reason) = each(
     (
@@ -117,4 +143,24 @@ test "a mistake in a transfer leaves both files alone" with scenarios {
   (mar, quay) = (mar_file("J: v.1-6", "compact"), quay_file("J: v.1-2"))
   layout = Layout { published: dated_estuary, mar, quay, withdrawals, transfers }
   check_refusal(layout, reason, "{transfer} --withdrawals out mar quay")
+}
+
+test "an issue can't be passed along to a third library in the same run" with scenarios {
+  layout = Layout {
+    published: "v.1-6 (1990-1995) quarterly",
+    mar: mar_file("J: v.1-3", "compact"),
+    quay: quay_file("J: v.4"),
+    transfers: "MAR to QUAY J: v.2-3\nQUAY to WEIR J: v.3-4",
+  }
+
+  with_files(layout, () => {
+    write_file("weir", "library WEIR\nstyle compact\n")
+    expect run_command("{transfer} mar quay weir") == CommandResult {
+      exit_code: 1,
+      stderr: "moves:1: v.3:no.1 (1992) is also named for QUAY, at moves:2\n"
+        + "moves:2: v.3:no.1 (1992) is also named for QUAY, at moves:1\n",
+    }
+
+    expect both_files() == [layout.mar, layout.quay]
+  })
 }
