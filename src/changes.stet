@@ -1,5 +1,6 @@
 // Lists of arrivals and withdrawals, and what they do to one library's run of one journal.
 import ./journal { Journal }
+import ./lists
 import ./mistake { Mistake, Mistakes }
 import ./outline { Outline, Run, has_note }
 import ./shelf { Shelf }
@@ -29,13 +30,11 @@ pub fn Change.route(self) -> (Text, Text)? {
   @handover.map(handed => (handed.giver, handed.receiver))
 }
 
-pub fn parse(lists: [Source], direction: Direction) -> List<Change> {
-  lists.flat_map(list => list.lines().map(line => {
-    (names, rest) = line.text.cut(':')
-    ([library, key], some(issues)) = (names.words().list(), rest)
-      else fail Mistake("expected 'LIBRARY JOURNAL: issues'").at(line.place)
-    Change { place: line.place, direction, library, journal: key, issues }
-  }))
+pub fn parse(files: [Source], direction: Direction) -> List<Change> {
+  lists.parse(files, "LIBRARY JOURNAL", entry => {
+    [library, key] = entry.words else return none
+    Change { place: entry.place, direction, library, journal: key, issues: entry.issues }
+  })
 }
 
 // A change whose issues have been found in the journal's history.
@@ -68,9 +67,15 @@ pub spec fn Change.gives_note(self, journal: Journal, issue: Int, note: Text) ->
   }
 }
 
-pub spec fn lists(changes: [Change], direction: Direction, journal: Journal, issue: Int) -> Bool {
+pub spec fn is_received(changes: [Change], journal: Journal, issue: Int) -> Bool {
   any change in changes {
-    change.direction == direction and change.counts(journal, issue)
+    change.direction == :arrival and change.counts(journal, issue)
+  }
+}
+
+pub spec fn is_withdrawn(changes: [Change], journal: Journal, issue: Int) -> Bool {
+  any change in changes {
+    change.direction == :withdrawal and change.counts(journal, issue)
   }
 }
 
@@ -84,10 +89,10 @@ pub spec fn arrives_with(changes: [Change], journal: Journal, issue: Int, note: 
 // An old issue has just the notes that it had, and a new one has those of all its arrivals.
 pub spec fn is_revised(after: Shelf, before: Shelf, changes: [Change], journal: Journal) -> Bool {
   after.size == before.size and every issue in 0..before.size {
-    is_kept = not lists(changes, :withdrawal, journal, issue)
+    is_kept = not is_withdrawn(changes, journal, issue)
     if is_kept and before[issue] is not none {
       after[issue] == before[issue]
-    } else if is_kept and lists(changes, :arrival, journal, issue) {
+    } else if is_kept and is_received(changes, journal, issue) {
       after[issue] is not none and every note: Text {
         has_note(after[issue], note) == arrives_with(changes, journal, issue, note)
       }
@@ -150,8 +155,8 @@ pub fn apply(before: Shelf, changes: [Change], journal: Journal) -> Outcome {
 
   // The two shelves are what the lists say, so the rest follows from shelf.revise's claims.
   prove every issue in 0..before.size {
-    (arrivals[issue] is not none) == lists(changes, :arrival, journal, issue)
-      and (withdrawals[issue] is not none) == lists(changes, :withdrawal, journal, issue)
+    (arrivals[issue] is not none) == is_received(changes, journal, issue)
+      and (withdrawals[issue] is not none) == is_withdrawn(changes, journal, issue)
       and every note: Text {
         has_note(arrivals[issue], note) == arrives_with(changes, journal, issue, note)
       }
@@ -216,11 +221,9 @@ fn locate_all(changes: [Change], journal: Journal) -> List<Located> {
 }
 
 fn locate(change: Change, journal: Journal) -> Located {
-  runs = statement.named_runs(change.issues, journal)
-
-  // Someone who withdraws "v.1-12 [annex]" may mean only the issues that are in the annex.
-  if change.direction == :withdrawal and runs.any(run => not run.notes.is_empty()) {
-    fail Mistake("a withdrawal can't have a note")
+  runs = match change.direction {
+    :arrival => statement.named_runs(change.issues, journal)
+    :withdrawal => lists.leaving_runs(change.issues, journal, "withdrawal")
   }
 
   Located { change, runs }

@@ -5,6 +5,7 @@ import ./changes { Change, Handover }
 import ./history { Histories }
 import ./holdings { Holdings }
 import ./journal { Journal }
+import ./lists
 import ./mistake { Mistake, Mistakes }
 import ./outline { Run }
 import ./revision
@@ -14,13 +15,11 @@ import ./statement { annotates, names }
 // One line of a list. `issues` is written as a statement is.
 pub data Transfer { place: Text, giver: Text, receiver: Text, journal: Text, issues: Text }
 
-pub fn parse(lists: [Source]) -> List<Transfer> {
-  lists.flat_map(list => list.lines().map(line => {
-    (names, rest) = line.text.cut(':')
-    ([giver, "to", receiver, key], some(issues)) = (names.words().list(), rest)
-      else fail Mistake("expected 'GIVER to RECEIVER JOURNAL: issues'").at(line.place)
-    Transfer { place: line.place, giver, receiver, journal: key, issues }
-  }))
+pub fn parse(files: [Source]) -> List<Transfer> {
+  lists.parse(files, "GIVER to RECEIVER JOURNAL", entry => {
+    [giver, "to", receiver, key] = entry.words else return none
+    Transfer { place: entry.place, giver, receiver, journal: key, issues: entry.issues }
+  })
 }
 
 // Returns a withdrawal and an arrival for each transfer, in the lists' order.
@@ -86,8 +85,7 @@ fn Transfer.check(self, files: [Holdings], histories: Histories) {
   if @giver == @receiver { fail Mistake("{@giver} can't transfer issues to itself") }
   _ = file_of(@giver, files)
   _ = file_of(@receiver, files)
-  named = statement.named_runs(@issues, histories.journal(@journal))
-  if named.any(run => not run.notes.is_empty()) { fail Mistake("a transfer can't have a note") }
+  _ = lists.leaving_runs(@issues, histories.journal(@journal), "transfer")
 }
 
 fn file_of(library: Str, files: [Holdings]) -> read Holdings {

@@ -94,8 +94,8 @@ pub spec fn is_right_about(
   journal: Journal,
 ) -> Bool {
   was_held = names(before, journal, issue)
-  is_held = (was_held or changes.lists(group, :arrival, journal, issue))
-    and not changes.lists(group, :withdrawal, journal, issue)
+  is_held = (was_held or changes.is_received(group, journal, issue))
+    and not changes.is_withdrawn(group, journal, issue)
   names(after, journal, issue) == is_held and every note: Text {
     is_due = if was_held {
       annotates(before, journal, issue, note)

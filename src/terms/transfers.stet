@@ -127,8 +127,8 @@ pub proof fn issue_changes_hands(
     half_brings_givers_copy(change, issue, giver, journal, all, files, histories)
   }
 
-  prove not changes.lists(group, :withdrawal, journal, issue)
-  prove changes.lists(group, :arrival, journal, issue) == names(givers, journal, issue)
+  prove not changes.is_withdrawn(group, journal, issue)
+  prove changes.is_received(group, journal, issue) == names(givers, journal, issue)
   prove every note: Text {
     changes.arrives_with(group, journal, issue, note) == annotates(givers, journal, issue, note)
   }
@@ -152,7 +152,7 @@ pub proof fn no_issue_comes_from_nowhere(
   require is_outcome(gained, receiver, key, listed + moved, histories)
   require names(gained, journal, issue),
     not names(revision.statement_in(receiver, key), journal, issue)
-  require not changes.lists(group_for(receiver, key, listed), :arrival, journal, issue)
+  require not changes.is_received(group_for(receiver, key, listed), journal, issue)
   claim any transfer in all {
     transfer.receiver == receiver.library
       and transfer.journal == key
