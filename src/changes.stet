@@ -7,33 +7,32 @@ import ./shelf { Shelf }
 import ./source { Source }
 import ./statement
 
-pub type Direction = arrival | withdrawal
+// A transfer is two changes, one outgoing and one incoming, which share a handover.
+pub type Kind = arrival | withdrawal | incoming(Frozen<Handover>) | outgoing(Frozen<Handover>)
 
 // What one line of a list asks of one library. `issues` is written as a statement is.
-pub data Change {
-  place: Text,
-  direction: Direction,
-  library: Text,
-  journal: Text,
-  issues: Text,
-  handover: Frozen<Handover>? = none,  // The two halves of a transfer share one.
-}
+pub data Change { place: Text, kind: Kind, library: Text, journal: Text, issues: Text }
 
 // `runs` has those of a transfer's issues that the giver holds, with the giver's notes.
 pub data Handover { giver: Text, receiver: Text, runs: List<Run> }
 
-pub fn Change.is_outgoing(self) -> Bool { @handover is not none and @direction == :withdrawal }
-pub fn Change.is_incoming(self) -> Bool { @handover is not none and @direction == :arrival }
+pub fn Change.is_outgoing(self) -> Bool { @kind is :outgoing(_) }
+pub fn Change.is_incoming(self) -> Bool { @kind is :incoming(_) }
+fn Change.adds_issues(self) -> Bool { @kind is :arrival | :incoming(_) }
 
 // Returns a transfer's giver and receiver.
 pub fn Change.route(self) -> (Text, Text)? {
-  @handover.map(handed => (handed.giver, handed.receiver))
+  match @kind {
+    :arrival | :withdrawal => none
+    :incoming(handed) | :outgoing(handed) => (handed.giver, handed.receiver)
+  }
 }
 
-pub fn parse(files: [Source], direction: Direction) -> List<Change> {
+// Reads lists of arrivals, or of withdrawals. transfers.stet makes the other two kinds.
+pub fn parse(files: [Source], kind: Kind) -> List<Change> {
   lists.parse(files, "LIBRARY JOURNAL", entry => {
     [library, key] = entry.words else return none
-    Change { place: entry.place, direction, library, journal: key, issues: entry.issues }
+    Change { place: entry.place, kind, library, journal: key, issues: entry.issues }
   })
 }
 
@@ -42,17 +41,17 @@ data Located { change: Change, runs: List<Run> }
 
 // Of the issues that a transfer names, only those that are handed over arrive.
 fn Located.counted_runs(self) -> [Run] {
-  if @change.direction == :arrival and @change.handover is some(handed) {
-    handed.runs
-  } else {
-    @runs
-  }
+  if @change.kind is :incoming(handed) { handed.runs } else { @runs }
 }
 
 pub data Outcome { held: Shelf, warnings: List<Text> }
 
+pub spec fn Change.brings(self) -> Bool { @kind is :arrival | :incoming(_) }
+pub spec fn Change.takes_away(self) -> Bool { @kind is :withdrawal | :outgoing(_) }
+pub spec fn Change.is_transfer(self) -> Bool { @kind is :incoming(_) | :outgoing(_) }
+
 pub spec fn Change.counts(self, journal: Journal, issue: Int) -> Bool {
-  if @direction == :arrival and @handover is some(handed) {
+  if @kind is :incoming(handed) {
     outline.covers(handed.runs, issue)
   } else {
     statement.names(@issues, journal, issue)
@@ -60,7 +59,7 @@ pub spec fn Change.counts(self, journal: Journal, issue: Int) -> Bool {
 }
 
 pub spec fn Change.gives_note(self, journal: Journal, issue: Int, note: Text) -> Bool {
-  if @direction == :arrival and @handover is some(handed) {
+  if @kind is :incoming(handed) {
     outline.gives_note(handed.runs, issue, note)
   } else {
     statement.annotates(@issues, journal, issue, note)
@@ -68,21 +67,15 @@ pub spec fn Change.gives_note(self, journal: Journal, issue: Int, note: Text) ->
 }
 
 pub spec fn is_received(changes: [Change], journal: Journal, issue: Int) -> Bool {
-  any change in changes {
-    change.direction == :arrival and change.counts(journal, issue)
-  }
+  any change in changes { change.brings() and change.counts(journal, issue) }
 }
 
 pub spec fn is_withdrawn(changes: [Change], journal: Journal, issue: Int) -> Bool {
-  any change in changes {
-    change.direction == :withdrawal and change.counts(journal, issue)
-  }
+  any change in changes { change.takes_away() and change.counts(journal, issue) }
 }
 
 pub spec fn arrives_with(changes: [Change], journal: Journal, issue: Int, note: Text) -> Bool {
-  any change in changes {
-    change.direction == :arrival and change.gives_note(journal, issue, note)
-  }
+  any change in changes { change.brings() and change.gives_note(journal, issue, note) }
 }
 
 // `after` has the old issues, plus those that any arrival names, minus those of any withdrawal.
@@ -106,19 +99,17 @@ pub spec fn is_revised(after: Shelf, before: Shelf, changes: [Change], journal: 
 pub spec fn have_clash(changes: [Change], journal: Journal) -> Bool {
   any one in changes {
     any other in changes {
-      one.handover is not none
-        and one.route() != other.route()
-        and any issue in 0..journal.issue_count() {
-          statement.names(one.issues, journal, issue)
-            and statement.names(other.issues, journal, issue)
-        }
+      one.is_transfer() and one.route() != other.route() and any issue in 0..journal.issue_count() {
+        statement.names(one.issues, journal, issue)
+          and statement.names(other.issues, journal, issue)
+      }
     }
   }
 }
 
 // The handover has just the change's issues that are on the giver's shelf, with just their notes.
 pub spec fn Change.hands_over(self, held: Shelf, journal: Journal) -> Bool {
-  @handover is some(handed) and every issue in 0..held.size {
+  @kind is :outgoing(handed) and every issue in 0..held.size {
     is_named = statement.names(@issues, journal, issue)
     outline.covers(handed.runs, issue) == (is_named and held[issue] is not none)
       and every note: Text {
@@ -150,8 +141,8 @@ pub fn apply(before: Shelf, changes: [Change], journal: Journal) -> Outcome {
   located = locate_all(changes, journal)
   check_for_clashes(located, journal)
   for each in located { each.check_handover(before) }
-  arrivals = gather(located, :arrival, before.size)
-  withdrawals = gather(located, :withdrawal, before.size)
+  arrivals = gather(located.filter(each => each.change.adds_issues()), before.size)
+  withdrawals = gather(located.filter(each => not each.change.adds_issues()), before.size)
 
   // The two shelves are what the lists say, so the rest follows from shelf.revise's claims.
   prove every issue in 0..before.size {
@@ -165,8 +156,8 @@ pub fn apply(before: Shelf, changes: [Change], journal: Journal) -> Outcome {
   held = shelf.revise(before, arrivals, withdrawals)
   var warnings = List<Text>()
   for each in located {
-    match each.change.direction {
-      :arrival => {
+    match each.change.kind {
+      :arrival | :incoming(_) => {
         each.warn(
           edit warnings,
           journal,
@@ -175,7 +166,7 @@ pub fn apply(before: Shelf, changes: [Change], journal: Journal) -> Outcome {
         )
         each.warn(edit warnings, journal, "also withdrawn", issue => withdrawals[issue] is not none)
       }
-      :withdrawal => {
+      :withdrawal | :outgoing(_) => {
         each.warn(edit warnings, journal, "not held", issue => is_absent(issue, before, arrivals))
         each.warn(
           edit warnings,
@@ -221,9 +212,9 @@ fn locate_all(changes: [Change], journal: Journal) -> List<Located> {
 }
 
 fn locate(change: Change, journal: Journal) -> Located {
-  runs = match change.direction {
-    :arrival => statement.named_runs(change.issues, journal)
-    :withdrawal => lists.leaving_runs(change.issues, journal, "withdrawal")
+  runs = match change.kind {
+    :arrival | :incoming(_) => statement.named_runs(change.issues, journal)
+    :withdrawal | :outgoing(_) => lists.leaving_runs(change.issues, journal, "withdrawal")
   }
 
   Located { change, runs }
@@ -234,11 +225,11 @@ fn locate(change: Change, journal: Journal) -> Located {
 fn Located.check_handover(self, before: Shelf) {
   claim if not @change.is_outgoing() { succeeds }
   claim if succeeds and @change.is_outgoing() {
-    @change.handover is some(given) and outline.are_held_among(given.runs, before, @runs)
+    @change.kind is :outgoing(given) and outline.are_held_among(given.runs, before, @runs)
   }
 
-  handed = @change.handover else return
-  if @change.is_outgoing() and handed.runs != outline.held_among(before, @runs) {
+  :outgoing(handed) = @change.kind else return
+  if handed.runs != outline.held_among(before, @runs) {
     fail Mistake("these issues have changed during the run").at(@change.place)
   }
 }
@@ -279,7 +270,7 @@ fn check_for_clashes(located: [Located], journal: Journal) {
 }
 
 spec fn Located.clashes(self, located: [Located], journal: Journal) -> Bool {
-  @change.handover is not none and any issue in 0..journal.issue_count() {
+  @change.is_transfer() and any issue in 0..journal.issue_count() {
     outline.covers(@runs, issue) and any other in located {
       other.change.route() != @change.route() and outline.covers(other.runs, issue)
     }
@@ -318,25 +309,21 @@ fn first_clash(runs: [Run], rivals: [Size?]) -> (Size, Size)? {
   none
 }
 
-fn gather(located: [Located], direction: Direction, issue_count: Size) -> Shelf {
+fn gather(located: [Located], issue_count: Size) -> Shelf {
   claim result.size == issue_count
   claim every issue in 0..issue_count {
-    (result[issue] is not none) == any each in located {
-      each.change.direction == direction and outline.covers(each.counted_runs(), issue)
-    }
+    (result[issue] is not none)
+      == any each in located { outline.covers(each.counted_runs(), issue) }
   }
 
   claim every issue in 0..issue_count {
     every note: Text {
-      has_note(result[issue], note) == any each in located {
-        each.change.direction == direction and outline.gives_note(each.counted_runs(), issue, note)
-      }
+      has_note(result[issue], note)
+        == any each in located { outline.gives_note(each.counted_runs(), issue, note) }
     }
   }
 
-  runs =
-    located.filter(each => each.change.direction == direction).flat_map(each => each.counted_runs())
-  Outline { runs }.expand(issue_count)
+  Outline { runs: located.flat_map(each => each.counted_runs()) }.expand(issue_count)
 }
 
 // Adds one warning for all of this change's issues that are in doubt, if any are.

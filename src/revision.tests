@@ -114,10 +114,10 @@ fn gaps_to_list(issues: [Issue]) -> List<List<Int>> {
 
 fn Issue.cited(self, piece: Piece) -> Text? { "ser.{@series} {@name}{try piece.note}" }
 
-fn change_list(citations: [Text], direction: changes.Direction) -> List<Change> {
+fn change_list(citations: [Text], kind: changes.Kind) -> List<Change> {
   changes.parse(
     [Source { name: "list", text: citations.map(each => "L J: {each}\n").join("") }],
-    direction,
+    kind,
   )
 }
 

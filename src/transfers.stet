@@ -1,4 +1,4 @@
-// Lists of transfers, and the withdrawal and the arrival that each one counts as.
+// Lists of transfers, and the two changes that each one counts as.
 part terms/transfers
 
 import ./changes { Change, Handover }
@@ -22,7 +22,7 @@ pub fn parse(files: [Source]) -> List<Transfer> {
   })
 }
 
-// Returns a withdrawal and an arrival for each transfer, in the lists' order.
+// Returns an outgoing and an incoming change for each transfer, in the lists' order.
 pub fn as_changes(all: [Transfer], files: [Holdings], histories: Histories) -> List<Change> {
   claim if succeeds { are_halves(result, all, files, histories) }
 
@@ -93,14 +93,14 @@ fn file_of(library: Str, files: [Holdings]) -> read Holdings {
 }
 
 fn Transfer.halves(self, take runs: List<Run>) -> List<Change> {
+  handed = Frozen.of(Handover { giver: @giver, receiver: @receiver, runs })
   given = Change {
     place: @place,
-    direction: :withdrawal,
+    kind: :outgoing(handed),
     library: @giver,
     journal: @journal,
     issues: @issues,
-    handover: Frozen.of(Handover { giver: @giver, receiver: @receiver, runs }),
   }
 
-  [given, Change { ..given, direction: :arrival, library: @receiver }]
+  [given, Change { ..given, kind: :incoming(handed), library: @receiver }]
 }

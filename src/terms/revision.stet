@@ -21,8 +21,7 @@ pub spec fn is_revised_file(
 
 pub spec fn only_withdraws(text: [u8], file: Holdings, histories: Histories) -> Bool {
   any made: List<Change> {
-    is_revised_file(text, file, made, histories)
-      and every change in made { change.direction == :withdrawal }
+    is_revised_file(text, file, made, histories) and every change in made { change.takes_away() }
   }
 }
 

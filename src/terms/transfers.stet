@@ -16,16 +16,16 @@ pub spec fn are_halves(
 }
 
 spec fn is_half(change: Change, all: [Transfer], files: [Holdings], histories: Histories) -> Bool {
-  change.handover is some(handed) and any transfer in all {
+  change.kind is :incoming(handed) | :outgoing(handed) and any transfer in all {
     transfer.has_half(change) and transfer.takes(handed.runs, files, histories)
   }
 }
 
 spec fn Transfer.has_half(self, change: Change) -> Bool {
-  change.handover is some(handed)
+  change.kind is :incoming(handed) | :outgoing(handed)
     and handed.giver == @giver
     and handed.receiver == @receiver
-    and change.library == (if change.direction == :arrival { @receiver } else { @giver })
+    and change.library == (if change.brings() { @receiver } else { @giver })
     and change.journal == @journal
     and change.issues == @issues
 }
@@ -78,7 +78,7 @@ pub proof fn issue_changes_hands(
   histories: Histories,
 ) {
   require all.has(transfer), are_halves(moved, all, files, histories)
-  require every change in listed { change.handover is none }
+  require every change in listed { not change.is_transfer() }
   require identical(files.first_where(file => file.library == transfer.giver), giver)
   require receiver.library == transfer.receiver
   require identical(histories.journals.get(transfer.journal), journal)
@@ -113,7 +113,7 @@ pub proof fn issue_changes_hands(
   prove every change in group {
     change.library == transfer.receiver
       and change.journal == key
-      and (change.handover is none or is_half(change, all, files, histories))
+      and (not change.is_transfer() or is_half(change, all, files, histories))
   }
 
   // No other line names the issue for the receiver, unless it's from the same giver.
@@ -175,7 +175,7 @@ pub proof fn no_issue_comes_from_nowhere(
 // The change either leaves the issue alone, or brings it just as the statement `givers` has it.
 spec fn brings_givers_copy(change: Change, issue: Int, givers: Text, journal: Journal) -> Bool {
   is_named = names(change.issues, journal, issue)
-  (not is_named or change.direction == :arrival)
+  (not is_named or change.brings())
     and change.counts(journal, issue) == (is_named and names(givers, journal, issue))
     and every note: Text {
       change.gives_note(journal, issue, note)
@@ -192,7 +192,7 @@ proof fn half_brings_givers_copy(
   files: [Holdings],
   histories: Histories,
 ) {
-  require change.handover is none or is_half(change, all, files, histories)
+  require not change.is_transfer() or is_half(change, all, files, histories)
   require identical(files.first_where(file => file.library == giver.library), giver)
   require identical(histories.journals.get(change.journal), journal)
   require 0 <= issue < journal.issue_count(), change.library != giver.library
