@@ -164,6 +164,16 @@ pub proof fn no_issue_comes_from_nowhere(
 
   group = group_for(receiver, key, listed + moved)
   prove revision.is_right_about(issue, gained, revision.statement_in(receiver, key), group, journal)
+  prove changes.is_received(group, journal, issue)
+
+  // None of the listed changes brings the issue, so one of the moved ones does.
+  prove every change in listed {
+    if change.library == receiver.library and change.journal == key {
+      not (change.brings() and change.counts(journal, issue))
+    }
+  }
+
+  prove every change in moved { change.is_transfer() }
   prove any change in moved {
     change.library == receiver.library
       and change.journal == key
