@@ -38,70 +38,87 @@ pub fn parse(text: Str) -> List<Time> {
 }
 
 fn read_times(take words: Tokens) -> List<Time> {
-  var shared_year: Year? = none
-  var times: List<Time> = [read_time(edit words, edit shared_year, after: none)]
+  var times: List<Time> = [read_time(edit words, after: none)]
   if words.eat(:to) {
-    times.push(read_time(edit words, edit shared_year, after: times[0].first_year()))
+    times.push(read_time(edit words, after: times[0].first_year()))
   }
 
   _ = words.demand(:end)
   times
 }
 
-fn read_time(edit words: Tokens, edit shared_year: Year?, after: Size?) -> Time {
-  if is_at_date(words) { return :date(read_cover_date(edit words, edit shared_year)) }
+fn read_time(edit words: Tokens, after: Size?) -> Time {
+  if is_at_date(words) { return :date(read_cover_date(edit words)) }
   first = read_year(edit words, after)
   last = if words.eat(:slash) { read_year(edit words, after: first) } else { first }
   if last < first { fail Mistake("{last} comes before {first}") }
   :years(Span { first, last })
 }
 
-pub fn is_at_date(words: Tokens) -> Bool {
-  words.peek() == :period
-    or (words.peek() == :number and words.peek(1) == :colon and words.peek(2) == :period)
+pub fn is_at_date(words: Tokens) -> Bool { words.peek() == :period or is_year_first(words, 0) }
+
+// A date such as "1996:Mar." begins at this offset.
+fn is_year_first(words: Tokens, at: Int) -> Bool {
+  words.peek(at) == :number and words.peek(at + 1) == :colon and words.peek(at + 2) == :period
 }
 
-// `shared_year` is the year that was last written before a colon in this range.
-pub fn read_cover_date(edit words: Tokens, edit shared_year: Year?) -> CoverDate {
-  begins_with_year = words.peek() == :number
-  first = read_date(edit words, edit shared_year)
-
-  // The year in "1996:July/Aug." is for both halves, whatever year the range ends with.
-  own_year: Year? = if begins_with_year { shared_year } else { none }
-  last = if words.eat(:slash) { read_date(edit words, edit shared_year, own_year) } else { first }
-  CoverDate { first, last }
+pub fn read_cover_date(edit words: Tokens) -> CoverDate {
+  first = read_date(edit words)
+  CoverDate { first, last: if words.eat(:slash) { read_date(edit words) } else { first } }
 }
 
 // A date's year always has its century, since "June 15" could be a day.
-fn read_date(edit words: Tokens, edit shared_year: Year?, own_year: Year? = none) -> Date {
+fn read_date(edit words: Tokens) -> Date {
   if words.peek() == :number {
     year = read_year(edit words)
     _ = words.demand(:colon)
-    shared_year = year
     return Date { year, period: words.period() }
   }
 
   period = words.period()
   if words.peek() == :number { return Date { year: read_year(edit words), period } }
-  year = own_year
-    else year_ahead(edit words)
-    else shared_year
-    else fail Mistake("{period.short} needs its year")
-  Date { year, period }
+  at = find_shared_year(words) else fail Mistake("{period.short} needs its year")
+  Date { year: parse_year(words.text_at(at)), period }
 }
 
-// Finds the year at the end of a phrase such as "-July/Aug. 1997", and consumes nothing.
-fn year_ahead(edit words: Tokens) -> Year? {
-  start = words.next
-  while words.peek() is :slash | :to and words.peek(1) == :period { words.next += 2 }
-  year: Year? = if words.peek() == :number { read_year(edit words) } else { none }
-  words.next = start
-  year
+// Returns the offset of the year for a month or season that has just been read without one.
+//
+// A double date is one issue's, so a year that's written in it comes before one at the range's
+// other end. That's why August is in 1996 in "1996:July/Aug.-June 1997", and July is in 1997 in
+// "1996:Mar.-July/Aug. 1997".
+fn find_shared_year(words: Tokens) -> Int? {
+  find_year_of_first_half(words) else find_year_ahead(words) else find_year_behind(words)
+}
+
+// As for August, in "1996:July/Aug."
+fn find_year_of_first_half(words: Tokens) -> Int? {
+  if words.peek(-2) == :slash and is_year_first(words, -5) { -5 } else { none }
+}
+
+// As for March and July, in "Mar.-July/Aug. 1997".
+fn find_year_ahead(words: Tokens) -> Int? {
+  var at = 0
+  while words.peek(at) is :slash | :to and words.peek(at + 1) == :period { at += 2 }
+  if words.peek(at) == :number { at } else { none }
+}
+
+// As for June, in "1996:Mar.-June". This looks no further back than the start of the range.
+fn find_year_behind(words: Tokens) -> Int? {
+  var at = -1
+  while words.peek(at) is :period | :number | :colon | :slash | :to | :years {
+    if is_year_first(words, at) { return at }
+    at -= 1
+  }
+
+  none
+}
+
+fn read_year(edit words: Tokens, after: Size? = none) -> Year {
+  parse_year(words.demand(:number), after)
 }
 
 // A year that follows another may leave out its century.
-fn read_year(edit words: Tokens, after: Size? = none) -> Year {
-  digits = words.demand(:number)
+fn parse_year(digits: Str, after: Size? = none) -> Year {
   var year: Int = parse_number(digits)
   if digits.size == 2 and after is some(earlier) {
     year = earlier + (year - earlier).floor_mod(100)

@@ -84,8 +84,7 @@ fn Parser.range(
   volume_before: Label?,
   numbering_of: fn(LoneDate) -> Point fails Mistake,
 ) -> Citation {
-  var shared_year: Year? = none
-  start = @end(edit shared_year)
+  start = @end()
   var finish = start
   var early_times = List<Time>(), times = @times()
   if @tokens.eat(:to) {
@@ -93,7 +92,7 @@ fn Parser.range(
       fail Mistake("the range from {start} is open, so it doesn't say which issues it holds")
     }
 
-    finish = @end(edit shared_year)
+    finish = @end()
     early_times = replace(edit times, @times())
   }
 
@@ -151,10 +150,10 @@ fn End.point(
   }
 }
 
-fn Parser.end(edit self, edit shared_year: Year?) -> End {
+fn Parser.end(edit self) -> End {
   if chronology.is_at_date(@tokens) {
     @caption = :unknown
-    return :dated(chronology.read_cover_date(edit @tokens, edit shared_year))
+    return :dated(chronology.read_cover_date(edit @tokens))
   }
 
   first = @label()

@@ -321,6 +321,13 @@ test "a date leaves the series in force, and passes on neither a caption nor its
   expect by_number("May 3, 1990") == "3 isn't a year (a date can't have a day)"
 }
 
+test "a year before a colon reaches the other end of its own range, and no further" {
+  expect by_number("1990:Jan. (1990)-May") == "v.1:no.1-2"
+  expect by_number("1992:Sept./Jan. 1993-Sept.") == "v.3:no.3/v.4:no.1"
+  expect by_number("1992:Sept./1993:Jan.-Sept.") == "v.4"
+  expect by_number("1990:Jan.{each("; ", " lacking ", ", v.1-")}May") == "May needs its year"
+}
+
 test "a date is refused unless one issue has all of it" {
   for date in ["1990:Feb.", "1990:Jan./May", "2003:Feb.", "2003:Jan./Feb.", "2000:May"] {
     expect by_number(date) == "the history has no issue dated {date}"

@@ -103,7 +103,9 @@ fn skip_word_or_mark(edit scanner: scan.Scanner) -> Kind {
   kind
 }
 
-pub fn Tokens.peek(self, ahead: Size = 0) -> Kind { @all.get(@next + ahead)?.kind else :end }
+// `offset` counts from the next token, so -1 is the last one that was consumed.
+pub fn Tokens.peek(self, offset: Int = 0) -> Kind { @all.get(@next + offset)?.kind else :end }
+pub fn Tokens.text_at(self, offset: Int) -> Str { @all[@next + offset].text }
 
 // Consumes the next token if it's of this kind.
 pub fn Tokens.eat(edit self, kind: Kind) -> Bool {
