@@ -7,7 +7,7 @@
 //
 // chronology.stet has the grammar of dates and parentheses.
 import ./calendar { CoverDate }
-import ./chronology { Time, Year }
+import ./chronology { Time }
 import ./mistake { Mistake }
 import ./numbering { Label, Series, Span }
 import ./tokens { Tokens }
@@ -23,11 +23,7 @@ pub data Point {
 
 pub data Citation { from: Point, to: Point, notes: List<Text> = [], is_lacking: Bool = false }
 
-// What a number with no caption of its own means.
-type Caption = unknown | volume | issue_of(Span)
-
-// A series and a caption carry over to what follows, as in "n.s. v.7:no.1-2, 4".
-type Parser { tokens: Tokens, series: Series = :original, caption: Caption = :unknown }
+pub type Side = opening | closing
 
 // A date that stands in place of a number. If it's all of a range that isn't lacking, it can't mean
 // an unpublished one.
@@ -41,82 +37,83 @@ pub data LoneDate {
 // later step can tell which was.
 pub fn parse(text: Str, numbering_of: fn(LoneDate) -> Point fails Mistake) -> List<Citation> {
   if text.trim() == "none" { return [] }
-  var parser = Parser { tokens: Tokens(text) }
-  parser.statement(numbering_of)
-}
-
-fn Parser.statement(
-  edit self,
-  numbering_of: fn(LoneDate) -> Point fails Mistake,
-) -> List<Citation> {
-  var citations = List<Citation>(), is_lacking = false
-  var volume_before: Label? = none
+  var parser = Parser { tokens: Tokens(text) }, citations = List<Citation>()
   loop {
-    range = @range(is_lacking, volume_before, numbering_of)
-    volume_before = range.bare_volume_at_end()
-    citations.push(range)
-    if @tokens.peek() == :end { return citations }
-
-    if @tokens.eat(:semicolon) {
-      is_lacking = false
-      volume_before = none
-      @caption = :unknown
-    } else if not @tokens.eat(:comma) and @tokens.peek() != :lacking {
-      fail @tokens.expected(:end)
-    }
-
-    if @tokens.eat(:lacking) {
-      is_lacking = true
-      volume_before = none
-      @caption = :unknown
-    }
+    citations.push(parser.range().cite(numbering_of))
+    if parser.tokens.peek() == :end { return citations }
+    parser.separator(after: citations[citations.size - 1])
   }
 }
 
-// Returns the whole volume that ends the range, if no note follows it.
-fn Citation.bare_volume_at_end(self) -> Label? {
-  if @to.last.number is none and @notes.is_empty() { @to.last } else { none }
-}
-
-fn Parser.range(
-  edit self,
+// A range as it's written, before its dates are looked up.
+data WrittenRange {
+  from: End,
+  to: End?,
+  notes: List<Text>,
   is_lacking: Bool,
   volume_before: Label?,
-  numbering_of: fn(LoneDate) -> Point fails Mistake,
-) -> Citation {
-  start = @end()
-  var finish = start
-  var early_times = List<Time>(), times = @times()
-  if @tokens.eat(:to) {
-    if @tokens.peek() is :end | :comma | :semicolon | :note | :lacking | :years {
-      fail Mistake("the range from {start} is open, so it doesn't say which issues it holds")
-    }
-
-    finish = @end()
-    early_times = replace(edit times, @times())
-  }
-
-  must_be_published = start == finish and not is_lacking
-  var from = start.point(must_be_published, volume_before, numbering_of)
-  var to = if start == finish { from } else { finish.point(must_be_published, none, numbering_of) }
-
-  // The parentheses after a range are for both its ends, unless the first end has its own.
-  from.set_times(if early_times.is_empty() { times.first_items(1) } else { early_times }, :from)
-  to.set_times(if early_times.is_empty() { times.last_items(1) } else { times }, :to)
-
-  var notes = List<Text>()
-  while @tokens.peek() == :note { notes.push(@tokens.demand(:note)) }
-  Citation { from, to, notes, is_lacking }
 }
 
-type Side = from | to
+// One end of such a range, and what's in the parentheses after it.
+data End { name: Name, times: List<Time> }
+
+type Name = numbered(Point) | dated(CoverDate)
+
+Name is Shown {
+  fn text(self) -> Text {
+    match self {
+      :numbered(point) => "{point.first}"
+      :dated(date) => "{date}"
+    }
+  }
+}
+
+fn WrittenRange.cite(take self, numbering_of: fn(LoneDate) -> Point fails Mistake) -> Citation {
+  from = @point_at(:opening, numbering_of)
+  to = if @has_one_name() { from } else { @point_at(:closing, numbering_of) }
+  Citation {
+    from: from.with_times(@times_at(:opening), :opening),
+    to: to.with_times(@times_at(:closing), :closing),
+    notes: @notes,
+    is_lacking: @is_lacking,
+  }
+}
+
+fn WrittenRange.end_at(self, side: Side) -> read End {
+  if side == :closing and @to is some(end) { end } else { @from }
+}
+
+fn WrittenRange.has_one_name(self) -> Bool { @from.name == @end_at(:closing).name }
+
+fn WrittenRange.point_at(
+  self,
+  side: Side,
+  numbering_of: fn(LoneDate) -> Point fails Mistake,
+) -> Point {
+  match @end_at(side).name {
+    :numbered(point) => point
+    :dated(date) => numbering_of(LoneDate {
+      date,
+      must_be_published: @has_one_name() and not @is_lacking,
+      volume_before: if side == :opening { @volume_before } else { none },
+    })
+  }
+}
+
+// The parentheses after a range are for both its ends, unless the first end has its own.
+fn WrittenRange.times_at(self, side: Side) -> [Time] {
+  if @to is not none and not @from.times.is_empty() { return @end_at(side).times }
+  for_both = @end_at(:closing).times
+  if side == :opening { for_both.first_items(1) } else { for_both.last_items(1) }
+}
 
 // One date is for the range's own end. Two are for both ends of this point, as in
 // "v.7 (1996:Jan.-Dec.)-v.9".
-fn Point.set_times(edit self, times: [Time], side: Side) {
-  @years = covering(times.filter_map(time => time.as_years()))
-  if side == :from or times.size == 2 { @opening_date = times.first()?.as_date() }
-  if side == :to or times.size == 2 { @closing_date = times.last()?.as_date() }
+fn Point.with_times(self, times: [Time], side: Side) -> Point {
+  var point = Point { ..self, years: covering(times.filter_map(time => time.as_years())) }
+  if side == :opening or times.size == 2 { point.opening_date = times.first()?.as_date() }
+  if side == :closing or times.size == 2 { point.closing_date = times.last()?.as_date() }
+  point
 }
 
 fn covering(years: [Span]) -> Span? {
@@ -126,31 +123,61 @@ fn covering(years: [Span]) -> Span? {
   }
 }
 
-// One end of a range, as it's written.
-type End = numbered(Point) | dated(CoverDate)
+// What a number with no caption of its own means.
+type Caption = unknown | volume | issue_of(Span)
 
-End is Shown {
-  fn text(self) -> Text {
-    match self {
-      :numbered(point) => "{point.first}"
-      :dated(date) => "{date}"
+// A series and a caption carry over to what follows, as in "n.s. v.7:no.1-2, 4". So does "lacking".
+type Parser {
+  tokens: Tokens,
+  series: Series = :original,
+  caption: Caption = :unknown,
+  is_lacking: Bool = false,
+  volume_before: Label? = none,  // A whole volume that only a comma separates from the next range.
+}
+
+// Reads what's between two ranges.
+fn Parser.separator(edit self, after: Citation) {
+  @volume_before = after.bare_volume_at_end()
+  if @tokens.eat(:semicolon) {
+    @begin_list(is_lacking: false)
+  } else if not @tokens.eat(:comma) and @tokens.peek() != :lacking {
+    fail @tokens.expected(:end)
+  }
+
+  if @tokens.eat(:lacking) { @begin_list(is_lacking: true) }
+}
+
+// Returns the whole volume that ends the range, if no note follows it.
+fn Citation.bare_volume_at_end(self) -> Label? {
+  if @to.last.number is none and @notes.is_empty() { @to.last } else { none }
+}
+
+// Only the series carries over into a new list of ranges.
+fn Parser.begin_list(edit self, is_lacking: Bool) {
+  @is_lacking = is_lacking
+  @caption = :unknown
+  @volume_before = none
+}
+
+fn Parser.range(edit self) -> WrittenRange {
+  from = @end()
+  var to: End? = none
+  if @tokens.eat(:to) {
+    if @tokens.peek() is :end | :comma | :semicolon | :note | :lacking | :years {
+      fail Mistake("the range from {from.name} is open, so it doesn't say which issues it holds")
     }
+
+    to = @end()
   }
+
+  var notes = List<Text>()
+  while @tokens.peek() == :note { notes.push(@tokens.demand(:note)) }
+  WrittenRange { from, to, notes, is_lacking: @is_lacking, volume_before: @volume_before }
 }
 
-fn End.point(
-  self,
-  must_be_published: Bool,
-  volume_before: Label?,
-  numbering_of: fn(LoneDate) -> Point fails Mistake,
-) -> Point {
-  match self {
-    :numbered(point) => point
-    :dated(date) => numbering_of(LoneDate { date, must_be_published, volume_before })
-  }
-}
+fn Parser.end(edit self) -> End { End { name: @name(), times: @times() } }
 
-fn Parser.end(edit self) -> End {
+fn Parser.name(edit self) -> Name {
   if chronology.is_at_date(@tokens) {
     @caption = :unknown
     return :dated(chronology.read_cover_date(edit @tokens))
