@@ -6,9 +6,9 @@
 //
 // A date with no year shares a neighbor's, as in "1996:Mar.-June" or "July/Aug. 1997".
 import ./calendar { CoverDate, Date }
-import ./mistake { Mistake }
+import ./mistake { Mistake, StrayWords }
 import ./numbering { Span }
-import ./tokens { Tokens, note_advice, parse_number }
+import ./tokens { Tokens, parse_number }
 
 pub type Year = u16 where 1000 <= it <= 9999
 
@@ -33,7 +33,7 @@ fn Time.first_year(self) -> Size {
 // Reads the one or two times of "1990", "1990-95", "1990/91-1995/96" or "1990-1996:Mar."
 pub fn parse(text: Str) -> List<Time> {
   read_times(Tokens(text)) catch _ {
-    fail Mistake("can't read '({text})' as years or dates {note_advice}")
+    fail StrayWords { reason: "can't read '({text})' as years or dates" }
   }
 }
 

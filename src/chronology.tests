@@ -46,10 +46,10 @@ test "one end may have years and the other a date" {
 
 test "a day is refused, and so is a date whose year is in doubt" {
   days = ["Mar. 15, 1996", "15 Mar. 1996", "1996:Mar. 15", "1996:Mar.:15", "Mar. 1996-June 15"]
-  for text in days { expect parse(text) fails Mistake { .. } }
+  for text in days { expect parse(text) fails StrayWords { .. } }
   for text in [
     "Mar.", "Mar. 1996-June", "Mar.-1996:June", "1996-June", "Mar.-1996", "Dec. 1999/Jan.",
   ] {
-    expect parse(text) fails Mistake { .. }
+    expect parse(text) fails StrayWords { .. }
   }
 }

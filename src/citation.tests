@@ -1,3 +1,5 @@
+import ./mistake { StrayWords }
+
 fn Point.spelled(self) -> Text {
   labels = if @first == @last { "{@first}" } else { "{@first}/{@last}" }
   if @years is some(years) { "{labels}({years})" } else { labels }
@@ -17,7 +19,7 @@ fn spelled(text: Str) -> Text {
 }
 
 fn complaint(text: Str) -> Text {
-  spelled(text) catch e { e.message }
+  spelled(text) catch Mistake(e) { e.message }
 }
 
 test "the spec's example, in each style" {
@@ -59,7 +61,6 @@ test "what could be read in two ways is refused" {
   expect complaint("v.1-7:no.2") == "expected a comma or the end of the line, but found ':no.2'"
   expect complaint("v.7:no.1-9 lacking 3") == "expected a volume, such as v.7, but found '3'"
   expect complaint("v.7:no.1, 5 of v.8") == "write 'issue' before '5 of volume 8'"
-  expect complaint("v.1 (torn)")
-    == "can't read '(torn)' as years or dates (a note goes in square brackets)"
+  expect spelled("v.1 (torn)") fails StrayWords { reason: "can't read '(torn)' as years or dates" }
   expect complaint("") == "expected a volume, such as v.7, but the line ends"
 }

@@ -1,11 +1,14 @@
 // Reads files of publishing histories. README.md describes their lines.
 import ./citation { Citation }
 import ./journal { Journal, Volume }
-import ./mistake { Mistake }
+import ./mistake { Mistake, StrayWords }
 import ./numbering { Label, Series, Span }
 import ./schedule { Schedule }
 import ./source { Source }
 import ./tokens { parse_number }
+
+// A history can't have "lacking", so this doesn't suggest it.
+const advice = "a note goes in square brackets"
 
 pub type Histories { pub readonly journals: Map<Text, Journal> }
 
@@ -48,7 +51,7 @@ fn read_line(edit journals: Map<Text, Journal>, edit current: Text?, text: Str) 
   }
 
   key = current else fail Mistake("expected 'journal KEY'")
-  read_event(edit journals[key], text)
+  read_event(edit journals[key], text) catch StrayWords(stray) { fail stray.with_advice(advice) }
 }
 
 fn read_event(edit journal: Journal, text: Str) {

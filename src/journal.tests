@@ -21,10 +21,8 @@ fn sample() -> Journal {
 
 fn located(text: Str) -> Text {
   journal = sample()
-  found = journal.locate(citation.parse(text, lone => journal.numbering_of(lone))[0]) catch e {
-    return e.message
-  }
-
+  range = citation.parse(text, lone => journal.numbering_of(lone))[0]
+  found = journal.locate(range) catch e { return e.message }
   "{found.start}..{found.end}"
 }
 

@@ -1,6 +1,6 @@
 // Returns a list's first dates from 1990 on, or else the mistake in it.
 fn dates(list: Str, count: Size = 1) -> Text {
-  var schedule = Schedule(list, 1990) catch e { return e.message }
+  var schedule = Schedule(list, 1990) catch Mistake(e) { return e.message }
   List.filled_by(count, _ => "{schedule.next_date()}").join(" ")
 }
 

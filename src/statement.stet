@@ -1,21 +1,18 @@
 // Turns a statement into the issues that it names, and issues back into a statement.
 import ./citation { Citation }
 import ./journal { Journal }
-import ./mistake { Mistake }
+import ./mistake { Mistake, StrayWords }
 import ./outline { Outline, Run, Stretch, covers, gives_note, has_note }
 import ./shelf { Shelf }
 import ./style { Style }
-import ./tokens { note_advice }
+
+// Whoever turned "(lacks v.9)" into a note would hold v.9.
+const advice = "a note goes in square brackets, and missing issues go after 'lacking'"
 
 fn parse(text: Str, journal: Journal) -> List<Citation> {
-  citation.parse(text, lone => journal.numbering_of(lone)) catch e { fail with_gap_advice(e) }
-}
-
-// Whoever turned "(lacks v.9)" into a note would hold v.9. A history can't have "lacking", so this
-// isn't in the grammar's own messages.
-fn with_gap_advice(mistake: Mistake) -> Mistake {
-  reason = mistake.message.strip_suffix(note_advice) else return mistake
-  Mistake("{reason}(a note goes in square brackets, and missing issues go after 'lacking')")
+  citation.parse(text, lone => journal.numbering_of(lone)) catch StrayWords(stray) {
+    fail stray.with_advice(advice)
+  }
 }
 
 // Claims read a statement through this, since a proof takes it as none if the parser doesn't

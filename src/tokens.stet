@@ -2,7 +2,7 @@
 // so one grammar reads all the styles.
 import scan
 import ./calendar { Period, period_named }
-import ./mistake { Mistake }
+import ./mistake { Mistake, StrayWords }
 
 pub table Kind | description: Str {
   number       | "a number"
@@ -28,9 +28,6 @@ pub table Kind | description: Str {
 type Token { kind: Kind, text: Str, rest: Str }
 
 pub type Tokens { all: List<Token>, pub next: Size = 0 }
-
-// Ends each message about words that aren't understood.
-pub const note_advice = "(a note goes in square brackets)"
 
 const digits = ascii_set("0123456789")
 const letters = ascii_set_where(c => c is 'a'..='z' | 'A'..='Z')
@@ -98,7 +95,7 @@ fn skip_word_or_mark(edit scanner: scan.Scanner) -> Kind {
   lower = spelling.lower_ascii()
   kind = kind_of(lower)
     else period_named(lower).map(_ => Kind.period)
-    else fail Mistake("can't understand '{spelling}' {note_advice}")
+    else fail StrayWords { reason: "can't understand '{spelling}'" }
   if is_word { _ = scanner.eat(".") }
   kind
 }

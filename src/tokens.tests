@@ -18,10 +18,7 @@ test "a note that's left open doesn't swallow what follows" {
 }
 
 test "unknown words and huge numbers are refused" {
-  expect kinds("v.1 torn") fails Mistake {
-    message: "can't understand 'torn' (a note goes in square brackets)",
-  }
-
+  expect kinds("v.1 torn") fails StrayWords { reason: "can't understand 'torn'" }
   expect parse_number("999999999999999999") fails Mistake {
     message: "999999999999999999 is too large",
   }
