@@ -1,5 +1,6 @@
 // The months and seasons that are printed on an issue's cover.
 
+// A period is a month or a season. The mark that ends "Jan." is called a full stop here.
 pub table Period | short: Str | full: Str   | is_season: Bool {
   january        | "Jan."     | "January"   | false
   february       | "Feb."     | "February"  | false
@@ -19,7 +20,7 @@ pub table Period | short: Str | full: Str   | is_season: Bool {
   winter         | "winter"   | "winter"    | true
 }
 
-// `word` is in lower case, with no period.
+// `word` is in lower case, with no full stop.
 pub fn period_named(word: Str) -> Period? {
   match word {
     "sep" => :september

@@ -39,11 +39,11 @@ pub fn parse(files: [Source], kind: Kind) -> List<Change> {
   })
 }
 
-// A change whose issues have been found in the journal's history.
-data Located { change: Change, runs: List<Run> }
+// A change, with runs of the issues that it names.
+data Itemized { change: Change, runs: List<Run> }
 
 // Of the issues that a transfer names, only those that are handed over arrive.
-fn Located.counted_runs(self) -> [Run] {
+fn Itemized.counted_runs(self) -> [Run] {
   if @change.kind is :incoming(handed) { handed.runs } else { @runs }
 }
 
@@ -57,7 +57,7 @@ pub fn apply(before: Shelf, changes: [Change], journal: Journal) -> Outcome {
   }
 
   // A change with a mistake in it is never skipped. Nothing else is refused, but for a handover.
-  spec are_valid = (every change in changes { locate(change, journal) succeeds })
+  spec are_valid = (every change in changes { itemize(change, journal) succeeds })
     and not have_clash(changes, journal)
   claim if succeeds { are_valid }
   claim if are_valid and not (any change in changes { change.is_outgoing() }) { succeeds }
@@ -69,11 +69,11 @@ pub fn apply(before: Shelf, changes: [Change], journal: Journal) -> Outcome {
     }
   }
 
-  located = locate_all(changes, journal)
-  check_for_clashes(located, journal)
-  for each in located { each.check_handover(before) }
-  arrivals = gather(located.filter(each => each.change.adds_issues()), before.size)
-  withdrawals = gather(located.filter(each => not each.change.adds_issues()), before.size)
+  itemized = itemize_all(changes, journal)
+  check_for_clashes(itemized, journal)
+  for each in itemized { each.check_handover(before) }
+  arrivals = gather(itemized.filter(each => each.change.adds_issues()), before.size)
+  withdrawals = gather(itemized.filter(each => not each.change.adds_issues()), before.size)
 
   // The two shelves are what the lists say, so the rest follows from shelf.revise's claims.
   prove every issue in 0..before.size {
@@ -86,12 +86,12 @@ pub fn apply(before: Shelf, changes: [Change], journal: Journal) -> Outcome {
 
   held = shelf.revise(before, arrivals, withdrawals)
   shelves = Shelves { before, arrivals, withdrawals, after: held }
-  warnings = warnings_for(located, shelves, journal)
+  warnings = warnings_for(itemized, shelves, journal)
   Outcome { held, warnings }
 }
 
-fn locate_all(changes: [Change], journal: Journal) -> List<Located> {
-  claim succeeds == every change in changes { locate(change, journal) succeeds }
+fn itemize_all(changes: [Change], journal: Journal) -> List<Itemized> {
+  claim succeeds == every change in changes { itemize(change, journal) succeeds }
   claim if succeeds { identical(result.map(each => each.change), changes) }
   claim if succeeds {
     every each in result {
@@ -99,37 +99,37 @@ fn locate_all(changes: [Change], journal: Journal) -> List<Located> {
     }
   }
 
-  var located = List<Located>(), mistakes = List<Mistake>()
+  var itemized = List<Itemized>(), mistakes = List<Mistake>()
   for change in changes {
-    located.push(locate(change, journal)) catch e { mistakes.push(e.at(change.place)) }
+    itemized.push(itemize(change, journal)) catch e { mistakes.push(e.at(change.place)) }
   }
 
   if not mistakes.is_empty() { fail Mistakes { all: mistakes } }
-  located
+  itemized
 }
 
-fn locate(change: Change, journal: Journal) -> Located {
+fn itemize(change: Change, journal: Journal) -> Itemized {
   runs = match change.kind {
     :arrival | :incoming(_) => statement.named_runs(change.issues, journal)
     :withdrawal | :outgoing(_) => lists.leaving_runs(change.issues, journal, "withdrawal")
   }
 
-  Located { change, runs }
+  Itemized { change, runs }
 }
 
-fn gather(located: [Located], issue_count: Size) -> Shelf {
+fn gather(itemized: [Itemized], issue_count: Size) -> Shelf {
   claim result.size == issue_count
   claim every issue in 0..issue_count {
     (result[issue] is not none)
-      == any each in located { outline.covers(each.counted_runs(), issue) }
+      == any each in itemized { outline.covers(each.counted_runs(), issue) }
   }
 
   claim every issue in 0..issue_count {
     every note: Text {
       has_note(result[issue], note)
-        == any each in located { outline.gives_note(each.counted_runs(), issue, note) }
+        == any each in itemized { outline.gives_note(each.counted_runs(), issue, note) }
     }
   }
 
-  Outline { runs: located.flat_map(each => each.counted_runs()) }.expand(issue_count)
+  Outline { runs: itemized.flat_map(each => each.counted_runs()) }.expand(issue_count)
 }

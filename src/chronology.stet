@@ -105,7 +105,7 @@ fn find_year_ahead(words: Tokens) -> Int? {
 // As for June, in "1996:Mar.-June". This looks no further back than the start of the range.
 fn find_year_behind(words: Tokens) -> Int? {
   var at = -1
-  while words.peek(at) is :period | :number | :colon | :slash | :to | :years {
+  while words.peek(at) is :period | :number | :colon | :slash | :to | :parentheses {
     if is_year_first(words, at) { return at }
     at -= 1
   }

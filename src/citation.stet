@@ -23,6 +23,7 @@ pub data Point {
 
 pub data Citation { from: Point, to: Point, notes: List<Text> = [], is_lacking: Bool = false }
 
+// Which end of a range, or of a whole volume, is meant.
 pub type Side = opening | closing
 
 // A date that stands in place of a number. If it's all of a range that isn't lacking, it can't mean
@@ -163,7 +164,7 @@ fn Parser.range(edit self) -> WrittenRange {
   from = @end()
   var to: End? = none
   if @tokens.eat(:to) {
-    if @tokens.peek() is :end | :comma | :semicolon | :note | :lacking | :years {
+    if @tokens.peek() is :end | :comma | :semicolon | :note | :lacking | :parentheses {
       fail Mistake("the range from {from.name} is open, so it doesn't say which issues it holds")
     }
 
@@ -276,5 +277,5 @@ fn Parser.issue_in(edit self, volume: Span) -> Label {
 
 // Reads what's in parentheses, if they come next.
 fn Parser.times(edit self) -> List<Time> {
-  if @tokens.peek() == :years { chronology.parse(@tokens.demand(:years)) } else { [] }
+  if @tokens.peek() == :parentheses { chronology.parse(@tokens.demand(:parentheses)) } else { [] }
 }

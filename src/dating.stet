@@ -1,4 +1,7 @@
 // The cover dates of a journal's issues.
+//
+// A *unit* is the slots that a date names together: those of a published issue, those of a combined
+// issue that never came out, or else the one slot of an unpublished number.
 part of journal
 
 // Gives a number its date. Numbers are dated in order, but some may be left undated.
@@ -42,25 +45,25 @@ fn Journal.date_of(self, slots: Stretch) -> CoverDate? {
 pub fn Journal.check_dates(self, point: Point) {
   claim if succeeds { @is_rightly_dated(point) }
 
-  if point.opening_date is some(date) { @check_date(point.first, date, is_closing: false) }
-  if point.closing_date is some(date) { @check_date(point.last, date, is_closing: true) }
+  if point.opening_date is some(date) { @check_date(point.first, date, :opening) }
+  if point.closing_date is some(date) { @check_date(point.last, date, :closing) }
 }
 
-fn Journal.check_date(self, label: Label, date: CoverDate, is_closing: Bool) {
+fn Journal.check_date(self, label: Label, date: CoverDate, side: Side) {
   claim if succeeds {
-    @end_bears(label, date, if is_closing { 1 } else { -1 })
+    @end_bears(label, date, if side == :closing { 1 } else { -1 })
   }
 
-  slots = @unit_at_end(label, is_closing)
+  slots = @unit_at_end(label, side)
   if @has_date(slots, date) { return }
-  which = if is_closing { "last" } else { "first" }
+  which = if side == :closing { "last" } else { "first" }
   name = if label.number is none { "the {which} issue of {label}" } else { "{label}" }
   known = @date_of(slots) else fail Mistake("the history doesn't date {name}, so it isn't {date}")
   fail Mistake("{name} is dated {known}, not {date}")
 }
 
 // A whole volume ends with its first and last published issues.
-fn Journal.unit_at_end(self, label: Label, is_closing: Bool) -> Stretch {
+fn Journal.unit_at_end(self, label: Label, side: Side) -> Stretch {
   slots = @slots_of(label)
   if label.number is not none { return @unit_at(slots.start) }
   found = @issues_in(slots)
@@ -68,7 +71,7 @@ fn Journal.unit_at_end(self, label: Label, is_closing: Bool) -> Stretch {
     fail Mistake("{label} was never published, so it has no dates")
   }
 
-  @issues[if is_closing { found.end - 1 } else { found.start }]
+  @issues[if side == :closing { found.end - 1 } else { found.start }]
 }
 
 // Returns the numbering of the issue, or unpublished number, that has a date.
@@ -143,7 +146,7 @@ fn Journal.unit_dated(self, lone: LoneDate) -> Stretch {
   found
 }
 
-// Returns the slots of each issue or unpublished number that has the date, perhaps more than once.
+// Returns each unit that has the date, perhaps more than once.
 fn Journal.units_dated(self, date: CoverDate) -> List<Stretch> {
   claim every slots in result {
     slots.start < slots.end
@@ -171,8 +174,7 @@ fn Journal.units_dated(self, date: CoverDate) -> List<Stretch> {
   units
 }
 
-// Returns the slots that share their dates with this one: those of its issue, even if that was
-// canceled, or else just an unpublished number's own.
+// Returns the unit that this slot is in.
 fn Journal.unit_at(self, slot: Size) -> Stretch {
   claim result.has(slot)
   claim every issue in @issues { fills_any(issue, result) == (issue == result) }

@@ -5,7 +5,7 @@
 part dating, terms/dating, terms/journal
 
 import ./calendar { CoverDate, Date }
-import ./citation { Citation, LoneDate, Point }
+import ./citation { Citation, LoneDate, Point, Side }
 import ./mistake { Mistake }
 import ./numbering { Label, Series, Span }
 import ./outline { Stretch }

@@ -19,7 +19,7 @@ fn sample() -> Journal {
   journal
 }
 
-fn located(text: Str) -> Text {
+fn positions(text: Str) -> Text {
   journal = sample()
   range = citation.parse(text, lone => journal.numbering_of(lone))[0]
   found = journal.locate(range) catch e { return e.message }
@@ -27,25 +27,25 @@ fn located(text: Str) -> Text {
 }
 
 test "a combined issue has one position, by any of its names" {
-  expect located(each("v.1:no.2", "v.1:no.3", "v.1:no.2/3", "v.1:no.2-3")) == "1..2"
+  expect positions(each("v.1:no.2", "v.1:no.3", "v.1:no.2/3", "v.1:no.2-3")) == "1..2"
   expect sample().cover(1)
     == Point { first: label(1, 2), last: label(1, 3), years: Span.only(1990) }
 }
 
 test "an unpublished issue has no position" {
-  expect located("v.2:no.1") == "3..3"
-  expect located("v.1-2") == "0..6"
+  expect positions("v.2:no.1") == "3..3"
+  expect positions("v.1-2") == "0..6"
   expect sample().cover(3).first == label(2, 2)
 }
 
 test "a range that disagrees with the history is refused" {
-  expect located("v.3") == "the history has no v.3"
-  expect located("v.1:no.5") == "the history has no v.1:no.5"
-  expect located("v.2:no.0") == "the history has no v.2:no.0"
-  expect located("n.s. v.1") == "the history has no n.s. v.1"
-  expect located("v.2-1") == "v.1 comes before v.2"
-  expect located("v.1-2 (1990-1992)") == "v.2 is from 1991, not 1992"
-  expect located("v.2:no.1/2") == "the history doesn't combine v.2:no.1 with v.2:no.2"
+  expect positions("v.3") == "the history has no v.3"
+  expect positions("v.1:no.5") == "the history has no v.1:no.5"
+  expect positions("v.2:no.0") == "the history has no v.2:no.0"
+  expect positions("n.s. v.1") == "the history has no n.s. v.1"
+  expect positions("v.2-1") == "v.1 comes before v.2"
+  expect positions("v.1-2 (1990-1992)") == "v.2 is from 1991, not 1992"
+  expect positions("v.2:no.1/2") == "the history doesn't combine v.2:no.1 with v.2:no.2"
 }
 
 test "a number can't be in two combined issues" {
@@ -61,6 +61,6 @@ test "an unpublished number can't be combined, nor half of a combined issue unpu
 }
 
 test "years after a range's first end are that end's alone" {
-  expect located("v.1 (1990)-v.2") == "0..6"
-  expect located("v.1 (1990-2050)-v.2 (1991)") == "v.1 is from 1990, not 1990/2050"
+  expect positions("v.1 (1990)-v.2") == "0..6"
+  expect positions("v.1 (1990-2050)-v.2 (1991)") == "v.1 is from 1990, not 1990/2050"
 }

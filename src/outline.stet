@@ -52,7 +52,7 @@ fn expand_runs(runs: [Run], issue_count: Size) -> Shelf {
   claim result.size == issue_count and is_expansion(result, runs)
 
   var held: Shelf = List.filled(issue_count, none)
-  for run in runs { add_run(edit held, run) }
+  for run in runs { put_on_shelf(edit held, run) }
 
   held
 }
@@ -64,7 +64,7 @@ pub spec fn is_expansion(held: Shelf, runs: [Run]) -> Bool {
   }
 }
 
-fn add_run(edit held: Shelf, run: Run) {
+fn put_on_shelf(edit held: Shelf, run: Run) {
   claim has_gained(held, old held, run)
 
   for issue in run.issues.start..run.issues.end {
@@ -149,7 +149,7 @@ pub fn compress(held: Shelf, part: Stretch) -> List<Run> {
   }
 
   // Every issue in a run is held, and has exactly that run's notes.
-  claim every run in result { describes(run, held, part) }
+  claim every run in result { matches_shelf(run, held, part) }
 
   // No two runs could be joined.
   claim every at in 1..result.size { is_apart(result[at - 1], result[at]) }
@@ -182,7 +182,7 @@ pub spec fn are_held_among(runs: [Run], held: Shelf, named: [Run]) -> Bool {
   }
 }
 
-pub spec fn describes(run: Run, held: Shelf, part: Stretch) -> Bool {
+pub spec fn matches_shelf(run: Run, held: Shelf, part: Stretch) -> Bool {
   part.start <= run.issues.start < run.issues.end <= part.end <= held.size
     and every issue in run.issues.start..run.issues.end { held[issue] == run.notes }
 }

@@ -4,7 +4,7 @@ fn dates(list: Str, count: Size = 1) -> Text {
   List.filled_by(count, _ => "{schedule.next_date()}").join(" ")
 }
 
-test "a name may be short or full, in capitals or not, and with a period or not" {
+test "a name may be short or full, in capitals or not, and with a full stop or not" {
   period = each(Period.all)
   name = each(period.short.trim_suffix("."), period.full) + each("", ".")
   expect dates(each(name, name.lower_ascii(), name.upper_ascii())) == "1990:{period.short}"

@@ -25,7 +25,7 @@ fn ranges_of(text: Str, journal: Journal) -> List<Citation>? {
 pub spec fn is_readable(text: Str, journal: Journal) -> Bool {
   opaque
   ranges_of(text, journal) is some(ranges)
-    and every range in ranges { journal.located(range) is not none }
+    and every range in ranges { journal.locate_or_none(range) is not none }
 }
 
 // One of the statement's ranges takes the issue in, and none that's lacking does.
@@ -101,7 +101,7 @@ fn resolve(text: Str, journal: Journal) -> Outline {
   ranges = parse(text, journal)
   var listed = Outline {}
   for at, range in ranges {
-    invariant every done in ranges[..at] { journal.located(done) is not none }
+    invariant every done in ranges[..at] { journal.locate_or_none(done) is not none }
     invariant every issue: Int {
       covers(listed.runs, issue)
         == any done in ranges[..at] { not done.is_lacking and journal.takes_in(done, issue) }

@@ -19,12 +19,13 @@ pub table Kind | description: Str {
   colon        | "a colon"
   comma        | "a comma"
   semicolon    | "a semicolon"
-  years        | "years in parentheses"
+  parentheses  | "years or dates in parentheses"
   note         | "a note in square brackets"
   end          | "a comma or the end of the line"
 }
 
-// A note's or a date's `text` is what's inside its brackets. `rest` is the line from the token on.
+// The `text` of a note or of parentheses is what's inside them. `rest` is the line from the token
+// on.
 type Token { kind: Kind, text: Str, rest: Str }
 
 pub type Tokens { all: List<Token>, pub next: Size = 0 }
@@ -54,7 +55,12 @@ pub fn Tokens.new(line: Str) -> Tokens {
     rest = line[scanner.offset()..]
     kind = skip_token(edit scanner, first)
     spelling = rest[..rest.size - scanner.remaining()]
-    text = if kind is :note | :years { spelling[1..spelling.size - 1].trim() } else { spelling }
+    text = if kind is :note | :parentheses {
+      spelling[1..spelling.size - 1].trim()
+    } else {
+      spelling
+    }
+
     all.push(Token { kind, text, rest })
   }
 
@@ -73,7 +79,7 @@ fn skip_token(edit scanner: scan.Scanner, first: u8) -> Kind {
     }
     '(' => {
       skip_brackets(edit scanner, "(", ")")
-      :years
+      :parentheses
     }
     else => skip_word_or_mark(edit scanner)
   }

@@ -17,9 +17,9 @@ data Shelves {
 }
 
 // A change gets one warning for each doubt, however many of its issues raise that.
-fn warnings_for(located: [Located], shelves: Shelves, journal: Journal) -> List<Text> {
+fn warnings_for(itemized: [Itemized], shelves: Shelves, journal: Journal) -> List<Text> {
   var warnings = List<Text>()
-  for each in located {
+  for each in itemized {
     for doubt in Doubt.all {
       if doubt.is_about_adding != each.change.adds_issues() { continue }
       issues = each.issues_where(issue => shelves.raises(doubt, issue, journal))
@@ -33,7 +33,7 @@ fn warnings_for(located: [Located], shelves: Shelves, journal: Journal) -> List<
   warnings
 }
 
-fn Located.issues_where(self, is_wanted: fn(Size) -> Bool) -> Set<Size> {
+fn Itemized.issues_where(self, is_wanted: fn(Size) -> Bool) -> Set<Size> {
   var issues = Set<Size>()
   for run in @counted_runs() {
     for issue in run.issues.start..run.issues.end {

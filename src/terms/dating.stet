@@ -47,5 +47,5 @@ pub proof fn dates_move_no_range(one: Journal, other: Journal, range: Citation) 
   require one.volumes == other.volumes, one.issues == other.issues, one.canceled == other.canceled
   require range.from.opening_date is none, range.from.closing_date is none
   require range.to.opening_date is none, range.to.closing_date is none
-  claim one.located(range) == other.located(range)
+  claim one.locate_or_none(range) == other.locate_or_none(range)
 }

@@ -28,10 +28,10 @@ spec fn Journal.has_outside(self, issue: Stretch, slots: Stretch) -> Bool {
 }
 
 pub spec fn Journal.takes_in(self, range: Citation, issue: Int) -> Bool {
-  @located(range) is some(issues) and issues.has(issue)
+  @locate_or_none(range) is some(issues) and issues.has(issue)
 }
 
-pub fn Journal.located(self, range: Citation) -> Stretch? {
+pub fn Journal.locate_or_none(self, range: Citation) -> Stretch? {
   @locate(range) catch _ { none }
 }
 
