@@ -38,12 +38,8 @@ pub data LoneDate {
 // later step can tell which was.
 pub fn parse(text: Str, numbering_of: fn(LoneDate) -> Point fails Mistake) -> List<Citation> {
   if text.trim() == "none" { return [] }
-  var parser = Parser { tokens: Tokens(text) }, citations = List<Citation>()
-  loop {
-    citations.push(parser.range().cite(numbering_of))
-    if parser.tokens.peek() == :end { return citations }
-    parser.separator(after: citations[citations.size - 1])
-  }
+  var parser = Parser { tokens: Tokens(text) }
+  parser.statement(numbering_of)
 }
 
 // A range as it's written, before its dates are looked up.
@@ -134,6 +130,18 @@ type Parser {
   caption: Caption = :unknown,
   is_lacking: Bool = false,
   volume_before: Label? = none,  // A whole volume that only a comma separates from the next range.
+}
+
+fn Parser.statement(
+  edit self,
+  numbering_of: fn(LoneDate) -> Point fails Mistake,
+) -> List<Citation> {
+  var citations = List<Citation>()
+  loop {
+    citations.push(@range().cite(numbering_of))
+    if @tokens.peek() == :end { return citations }
+    @separator(after: citations[citations.size - 1])
+  }
 }
 
 // Reads what's between two ranges.
