@@ -133,7 +133,7 @@ Each line has a library, a journal, and issues written as in a statement. Arriva
 A whole volume includes an issue that it shares, so withdrawing v.11 can take v.10's last number.
 If any issue of either volume is still held after the run, that line gets a warning:
 
-    out.txt:1: warning: shared with a volume that's kept: v.10:no.12/v.11:no.1 (1999/2000)
+    withdrawals.txt:3: warning: shared with a volume that's kept: v.10:no.12/v.11:no.1 (1999:Dec./2000:Jan.)
 
 To keep that issue, withdraw `v.11:no.2-12` instead.
 
@@ -141,7 +141,7 @@ To keep that issue, withdraw `v.11:no.2-12` instead.
 `apply` takes `--transfers FILE`, with or without the other lists. Each line has the giver, `to`, the
 receiver, a journal, and issues written as in a withdrawal.
 
-    MAR to QUAY JES: v.3-5
+    MAR to QUAY TIDE: v.16-20
 
 Each of those issues that the giver holds is withdrawn there, and arrives at the receiver with the
 notes that it had. A receiver that already holds it keeps its own notes, with a warning. An issue
@@ -149,9 +149,10 @@ that the giver doesn't hold gets a warning, and doesn't arrive.
 
 Whatever is a mistake in a withdrawal is one in a transfer, for both its libraries, and so is a
 transfer from a library to itself. No other line of any list may name one of a transfer's issues for
-either library, held or not, unless it's a transfer with the same giver and receiver:
+either library, held or not, unless it's a transfer with the same giver and receiver. So adding
+`MAR TIDE: v.20` to the withdrawals of the same run gives:
 
-    moves.txt:1: v.5:no.1 (1994) is also named for MAR, at out.txt:1
+    transfers.txt:1: v.20:no.1 (1999) is also named for MAR, at withdrawals.txt:3
 
 Receivers' files are saved before givers'. So **a run that's cut short can leave issues in both
 statements.** Run the same command again to finish it. A library that both gives and receives is
@@ -188,8 +189,8 @@ is never changed, and isn't locked if you may not write it. See Limits for what 
 - `combined` and `unpublished` lines come after the volumes that they're about. A volume number
   that was skipped needs only its `unpublished` line.
 - An `unpublished` line may cover a combined issue, if one of its ranges has all of that issue's
-  numbers. After `combining 7/8`, `v.3:no.5-12` may be unpublished, but not `v.3:no.8-12`. A
-  statement may still say `lacking v.3:no.7/8`, which is dropped when it's revised.
+  numbers. After `combining 7/8`, `v.9:no.5-12` may be unpublished, but not `v.9:no.8-12`. A
+  statement may still say `lacking v.9:no.7/8`, which is dropped when it's revised.
 - If you list only part of the current volume, mark it `so far`. It's then never written as a whole
   volume, so no statement comes to claim its later issues.
 - A journal may have up to a million volumes, and a million issue numbers in all.

@@ -1,0 +1,1 @@
+MAR to QUAY TIDE: v.16-20
