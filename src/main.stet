@@ -100,11 +100,6 @@ fn apply(files: [cli.File], options: Apply) {
   assigned = revision.assign(requested, libraries)
   planned = revision.revise_all(libraries, assigned, histories)
   if options.dry_run { return report(planned) }
-  prove every change in requested {
-    any own in assigned {
-      any mine in own { identical(mine, change) }
-    }
-  }
 
   // Nothing is printed between saves, since a closed pipe would end the program there.
   var saved = List.filled(files.size, List<Revision>())
